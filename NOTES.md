@@ -1,0 +1,17 @@
+# Notes
+
+## Open questions
+- **What is a "retained" span?** SPEC.md doesn't say how long things are kept. Here a summary retains everything until its caller says `forget_before`. A fixed window behind the newest sighting would let one wrong timestamp, far in the future, wipe out the rest.
+- **Is a hash dropped at once?** It's gone at once from all that a caller can see, but its memory is freed a batch at a time, so that adding stays cheap.
+
+## Rules that must always hold
+1. For any retained span, the smallest hashes are those of a fresh sketch built on that span alone.
+2. A span with fewer distinct hashes than the sketch size is counted exactly.
+3. Seeing an item again only ever moves its time forward.
+4. Merging summaries gives the answers of one summary that saw everything, so nobody is counted twice.
+5. Looking further back, or seeing more, never lowers a count.
+6. A span that has been partly forgotten is refused, and never undercounted.
+7. A summary holds no hash that enough newer, smaller ones outrank.
+
+## Other rules
+- A smaller hash that was seen at the very same moment counts as newer, since every span that has one of the two has both.
