@@ -1,0 +1,66 @@
+// Decides which sightings are worth keeping.
+//
+// One sighting outranks another if its hash is smaller and it's no older. Every span that has the
+// second then has the first too. So once `size` different hashes outrank a sighting, it can never
+// again be among the `size` smallest of any span.
+
+// A hash has 63 bits, so that it and every count that's estimated from it fit in an Int.
+pub type Hash = Int where it >= 0
+
+// How many of a span's smallest hashes its count is estimated from. With fewer than 3, the
+// estimate's variance would be infinite.
+pub type SketchSize = Int where it >= 3
+
+pub data Sighting { hash: Hash, at: Moment }
+
+// Puts sightings in any order together with a list that's already in order of hash. The result is
+// in that order too, and has each hash once, with its latest time.
+pub fn combine(ordered: [Sighting], take others: List<Sighting>) -> List<Sighting> {
+  others.sort_by_int(sighting => sighting.hash)
+
+  var combined = List<Sighting>(), i = 0, j = 0
+  while i < ordered.size or j < others.size {
+    if j == others.size or (i < ordered.size and ordered[i].hash <= others[j].hash) {
+      push_latest(edit combined, ordered[i])
+      i += 1
+    } else {
+      push_latest(edit combined, others[j])
+      j += 1
+    }
+  }
+
+  combined
+}
+
+// Adds a sighting at the end, or if its hash is already there, keeps the later of the two.
+fn push_latest(edit ordered: List<Sighting>, sighting: Sighting) {
+  if ordered.last() is some(last) and last.hash == sighting.hash {
+    if last.at < sighting.at { ordered[ordered.size - 1] = sighting }
+  } else {
+    ordered.push(sighting)
+  }
+}
+
+// Returns the sightings that fewer than `size` others outrank. They have to be in order of hash,
+// with each hash once.
+pub fn prune(ordered: [Sighting], size: SketchSize) -> List<Sighting> {
+  var kept = List<Sighting>(), newest = Heap<Moment>()
+  for sighting in ordered {
+    if admit(edit newest, sighting.at, size) { kept.push(sighting) }
+  }
+
+  kept
+}
+
+// Adds a time to a heap of the `size` newest ones. Returns false if that many are already as new.
+fn admit(edit newest: Heap<Moment>, at: Moment, size: SketchSize) -> Bool {
+  if newest.size < size {
+    newest.push(at, (a, b) => a < b)
+    return true
+  }
+
+  oldest = newest.peek() else panic("a full heap isn't empty")
+  if at <= oldest { return false }
+  newest.replace_first(at, (a, b) => a < b)
+  true
+}
