@@ -64,3 +64,36 @@ fn admit(edit newest: Heap<Moment>, at: Moment, size: SketchSize) -> Bool {
   newest.replace_first(at, (a, b) => a < b)
   true
 }
+
+// Returns the `size` smallest hashes that were seen at `since` or later, in rising order. They
+// come from a list that's in order of hash, with each hash once, and from others in any order.
+pub fn smallest_since(
+  ordered: [Sighting],
+  others: [Sighting],
+  since: Moment,
+  size: SketchSize,
+) -> List<Hash> {
+  var hashes = first_since(ordered, since, size)
+
+  // Few of the others are small enough to matter, so this saves sorting the rest.
+  ceiling = if hashes.size == size { hashes[size - 1] } else { Int.max_value() }
+  for sighting in others {
+    if sighting.hash <= ceiling and sighting.at >= since { hashes.push(sighting.hash) }
+  }
+
+  hashes.sort()
+  hashes.dedup()
+  hashes.truncate(size)
+  hashes
+}
+
+// Returns the hashes of the first `size` sightings that are at `since` or later.
+fn first_since(ordered: [Sighting], since: Moment, size: SketchSize) -> List<Hash> {
+  var hashes = List<Hash>()
+  for sighting in ordered {
+    if hashes.size == size { break }
+    if sighting.at >= since { hashes.push(sighting.hash) }
+  }
+
+  hashes
+}

@@ -1,0 +1,84 @@
+import random
+import ./model { SmallHash, SmallTime, second, seen }
+
+fn summary_of(sightings: [Sighting], size: SketchSize = 3) -> Summary {
+  var summary = Summary.new("secret", size)
+  for sighting in sightings { summary.add_hash(sighting.hash, sighting.at) }
+  summary
+}
+
+test "a span starts at its moment, and includes it" {
+  summary = summary_of([seen(7, 1), seen(5, 2), seen(9, 3), seen(8, 3)])
+  expect summary.smallest_hashes(second(1)) == [5, 7, 8]
+  expect summary.smallest_hashes(second(2)) == [5, 8, 9]
+  expect summary.smallest_hashes(second(2) + 1us) == [8, 9]
+  expect summary.smallest_hashes(second(4)).is_empty()
+}
+
+test "seeing an item again only moves its time forward" {
+  var summary = Summary.new("secret")
+  for (at, expected) in [(5, 5), (9, 9), (2, 9)] {
+    summary.add("ann", second(at))
+    if each(false, true) { summary.settle() }
+    expect summary.sightings() == [seen(summary.hash("ann"), expected)]
+  }
+}
+
+test "a late report doesn't bring back a dropped hash with an older time" {
+  var summary = summary_of([seen(9, 5), seen(1, 6), seen(2, 6), seen(3, 6)])
+  summary.settle()
+  summary.add_hash(9, second(4))
+  expect summary.sightings() == [seen(1, 6), seen(2, 6), seen(3, 6)]
+}
+
+test "the ends of the range of hashes are like any others" {
+  summary = summary_of([seen(Int.max_value(), 1), seen(0, 1)])
+  expect summary.smallest_hashes(second(1)) == [0, Int.max_value()]
+}
+
+type Step = add(SmallHash, SmallTime) | settle
+
+test "a summary agrees with one that remembers everything" (steps: List<Step>) {
+  size = each(3, 5)
+  var summary = Summary.new("secret", size), history = List<Sighting>()
+  for step in steps {
+    match step {
+      :add(hash, at) => {
+        summary.add_hash(hash, second(at))
+        history.push(seen(hash, at))
+      }
+      :settle => summary.settle()
+    }
+
+    expect_agreement(summary, history, List.filled_by(9, second))
+  }
+}
+
+fn expect_agreement(summary: Summary, history: [Sighting], moments: [Moment]) {
+  expect summary.sightings() == model.useful(history, summary.size)
+  for since in moments {
+    expect summary.smallest_hashes(since) == model.fresh_sketch(history, since, summary.size)
+  }
+}
+
+test "it still agrees after many batches of late and repeated items" {
+  var rng = random.new(each(0..3)), summary = Summary.new("secret", 16), history = List<Sighting>()
+  for n in 0..600 {
+    item = "client {rng.below(300)}"
+    at = second(n / 4 - rng.below(20))
+    summary.add(item, at)
+    history.push(Sighting { hash: summary.hash(item), at })
+  }
+
+  expect_agreement(summary, history, List.filled_by(172, n => second(n - 20)))
+}
+
+test "memory grows with the logarithm of the number of items" {
+  var summary = Summary.new("secret", 32)
+  for n in 0..20_000 {
+    summary.add("client {n}", second(n))
+
+    // About 32 * (1 + ln(20_000 / 32)) = 238 are useful, and as many again may be pending.
+    expect summary.settled.size + summary.pending.size < 600
+  }
+}
