@@ -7,9 +7,11 @@
 
 pub module
 
+import ./estimates
 import ./hashing { Hasher }
 import ./ranking
 
+pub type Estimate = estimates.Estimate
 pub type Hash = ranking.Hash
 pub type Sighting = ranking.Sighting
 pub type SketchSize = ranking.SketchSize
@@ -65,4 +67,10 @@ pub fn Summary.sightings(self) -> List<Sighting> {
 // them if there are fewer.
 pub fn Summary.smallest_hashes(self, since: Moment) -> List<Hash> {
   ranking.smallest_since(@settled, @pending, since, @size)
+}
+
+// Counts the different items that were seen at `since` or later. The count is exact if there are
+// fewer than `size` of them.
+pub fn Summary.count_since(self, since: Moment) -> Estimate {
+  estimates.estimate(@smallest_hashes(since), @size)
 }

@@ -58,6 +58,11 @@ fn expect_agreement(summary: Summary, history: [Sighting], moments: [Moment]) {
   expect summary.sightings() == model.useful(history, summary.size)
   for since in moments {
     expect summary.smallest_hashes(since) == model.fresh_sketch(history, since, summary.size)
+
+    truth = model.distinct_since(history, since).size
+    found = summary.count_since(since)
+    expect found.is_exact == (truth < summary.size)
+    expect if found.is_exact { found.count == truth } else { found.count >= summary.size }
   }
 }
 
@@ -81,4 +86,26 @@ test "memory grows with the logarithm of the number of items" {
     // About 32 * (1 + ln(20_000 / 32)) = 238 are useful, and as many again may be pending.
     expect summary.settled.size + summary.pending.size < 600
   }
+}
+
+test "estimates are unbiased, and miss by about the error that they state" {
+  trials = 200
+  truth = each(48, 400)
+  var bias = 0.0, squared_misses = 0.0, squared_errors = 0.0, within_two = 0
+  for trial in 0..trials {
+    var summary = Summary.new("secret {trial}", 32)
+    for n in -100..truth { summary.add("client {n}", second(n)) }
+
+    found = summary.count_since(second(0))
+    miss = F64(found.count - truth)
+    bias += miss / F64(trials)
+    squared_misses += miss * miss
+    squared_errors += found.standard_error * found.standard_error
+    within_two += Int(miss.abs() <= 2.0 * found.standard_error)
+  }
+
+  // Each bound is about three standard deviations for this many trials.
+  expect bias.abs() < 0.21 * (squared_errors / F64(trials)).sqrt()
+  expect 0.83 < (squared_misses / squared_errors).sqrt() < 1.17
+  expect within_two >= 180
 }

@@ -1,0 +1,25 @@
+expect estimate([], 3) == Estimate { count: 0, standard_error: 0.0, is_exact: true }
+expect estimate([1, 2], 3) == Estimate { count: 2, standard_error: 0.0, is_exact: true }
+
+test "three hashes in the lowest 1/1024 of the range stand for 2,048" {
+  found = estimate([1, 2, (1 << 53) - 1], 3)
+  expect found.count == 2048 and not found.is_exact
+  expect found.standard_error == (2048.0 * 2046.0).sqrt()
+}
+
+test "a count is rounded to the nearest item" {
+  expect estimate([1, 2, 3 << 59], 3).count == 11  // It's 10.67.
+  expect estimate([1, 2, 3 << 60], 3).count == 5   // It's 5.33.
+}
+
+test "a full sketch never counts fewer than it holds, or claims to be exact" {
+  found = estimate([1, 2, Int.max_value()], 3)
+  expect found.count == 3 and found.standard_error > 0.0 and not found.is_exact
+}
+
+test "the smallest possible hashes don't overflow a count" {
+  expect estimate([0, 1, 2], 3).count == 6_148_914_691_236_517_205
+}
+
+expect "{estimate([1, 2], 3)}" == "exactly 2"
+expect "{estimate([1, 2, (1 << 53) - 1], 3)}" == "about 2,048 ± 2,047"
