@@ -22,8 +22,13 @@ pub const default_size = 1024
 // A batch has a fixed cost, which fewer sightings than this wouldn't repay.
 const min_batch_size = 64
 
+const earliest_moment = Moment.epoch() - (1 << 59) * 1us
+
 pub type Summary {
   pub readonly size: SketchSize,
+
+  // The start of the longest span that can be asked about. At first it's the earliest Moment.
+  pub readonly retained_since: Moment = earliest_moment,
   hasher: Hasher,
 
   // The useful sightings as of the last batch, in order of hash.
@@ -31,6 +36,15 @@ pub type Summary {
 
   // The sightings since then, as they arrived.
   pending: List<Sighting> = [],
+}
+
+// Part of the span has been forgotten, so a count of it could be too low.
+pub data Forgotten { retained_since: Moment }
+
+pub Forgotten is Shown {
+  fn text(self) -> Text {
+    "the summary has forgotten what it saw before {@retained_since}"
+  }
 }
 
 // Makes an empty summary. Keep the secret from whoever chooses the items.
@@ -53,6 +67,12 @@ pub fn Summary.add_hash(edit self, hash: Hash, at: Moment) {
   if @pending.size >= max(@settled.size, min_batch_size) { @settle() }
 }
 
+// Gives up the spans that start before a moment, for good. It takes constant time, and the memory
+// is freed with the next batch.
+pub fn Summary.forget_before(edit self, moment: Moment) {
+  @retained_since = max(@retained_since, moment)
+}
+
 fn Summary.settle(edit self) {
   @settled = @sightings()
   @pending.clear()
@@ -60,17 +80,18 @@ fn Summary.settle(edit self) {
 
 // Returns each hash that's still useful, with the time that it was last seen, in order of hash.
 pub fn Summary.sightings(self) -> List<Sighting> {
-  ranking.prune(ranking.combine(@settled, @pending), @size)
+  ranking.prune(ranking.combine(@settled, @pending), @retained_since, @size)
 }
 
 // Returns the smallest `size` hashes that were seen at `since` or later, in rising order, or all of
 // them if there are fewer.
-pub fn Summary.smallest_hashes(self, since: Moment) -> List<Hash> {
+pub fn Summary.smallest_hashes(self, since: Moment) -> List<Hash> fails Forgotten {
+  if since < @retained_since { fail Forgotten { retained_since: @retained_since } }
   ranking.smallest_since(@settled, @pending, since, @size)
 }
 
 // Counts the different items that were seen at `since` or later. The count is exact if there are
 // fewer than `size` of them.
-pub fn Summary.count_since(self, since: Moment) -> Estimate {
+pub fn Summary.count_since(self, since: Moment) -> Estimate fails Forgotten {
   estimates.estimate(@smallest_hashes(since), @size)
 }

@@ -36,20 +36,48 @@ test "the ends of the range of hashes are like any others" {
   expect summary.smallest_hashes(second(1)) == [0, Int.max_value()]
 }
 
-type Step = add(SmallHash, SmallTime) | settle
+test "a span that's partly forgotten is refused, even after asking to forget less" {
+  var summary = summary_of([seen(1, 4), seen(2, 5)])
+  summary.forget_before(second(5))
+  summary.forget_before(second(0))
+  summary.add_hash(3, second(4))
+  expect summary.count_since(second(5) - 1us) fails Forgotten { retained_since: second(5) }
+  expect summary.count_since(second(5)).count == 1
+  expect summary.sightings() == [seen(2, 5)]
+}
+
+test "a new summary retains every moment that there is" {
+  var summary = Summary.new("secret")
+  summary.add("ann", Moment.epoch() - Duration.from_seconds(Int.max_value()))
+  expect summary.count_since(summary.retained_since).count == 1
+}
+
+test "a timestamp far in the future costs the others nothing" {
+  var summary = summary_of([seen(5, 1), seen(1, 500_000_000_000), seen(6, 2)], 8)
+  summary.settle()
+  expect summary.smallest_hashes(second(0)) == [1, 5, 6]
+}
+
+type Step = add(SmallHash, SmallTime) | forget_before(SmallTime) | settle
 
 test "a summary agrees with one that remembers everything" (steps: List<Step>) {
   size = each(3, 5)
-  var summary = Summary.new("secret", size), history = List<Sighting>()
+  var summary = Summary.new("secret", size), history = List<Sighting>(), retained = earliest_moment
   for step in steps {
     match step {
       :add(hash, at) => {
         summary.add_hash(hash, second(at))
         history.push(seen(hash, at))
       }
+      :forget_before(at) => {
+        summary.forget_before(second(at))
+        retained = max(retained, second(at))
+      }
       :settle => summary.settle()
     }
 
+    history.retain(sighting => sighting.at >= retained)
+    expect summary.retained_since == retained
     expect_agreement(summary, history, List.filled_by(9, second))
   }
 }
@@ -57,6 +85,11 @@ test "a summary agrees with one that remembers everything" (steps: List<Step>) {
 fn expect_agreement(summary: Summary, history: [Sighting], moments: [Moment]) {
   expect summary.sightings() == model.useful(history, summary.size)
   for since in moments {
+    if since < summary.retained_since {
+      expect summary.count_since(since) fails Forgotten { .. }
+      continue
+    }
+
     expect summary.smallest_hashes(since) == model.fresh_sketch(history, since, summary.size)
 
     truth = model.distinct_since(history, since).size
@@ -85,6 +118,15 @@ test "memory grows with the logarithm of the number of items" {
 
     // About 32 * (1 + ln(20_000 / 32)) = 238 are useful, and as many again may be pending.
     expect summary.settled.size + summary.pending.size < 600
+  }
+}
+
+test "forgetting bounds memory, even if no hash ever outranks another" {
+  var summary = Summary.new("secret", 3)
+  for n in 0..2000 {
+    summary.add_hash(n, second(n))
+    summary.forget_before(second(n - 99))
+    expect summary.settled.size + summary.pending.size <= 202
   }
 }
 

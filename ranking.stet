@@ -41,12 +41,12 @@ fn push_latest(edit ordered: List<Sighting>, sighting: Sighting) {
   }
 }
 
-// Returns the sightings that fewer than `size` others outrank. They have to be in order of hash,
-// with each hash once.
-pub fn prune(ordered: [Sighting], size: SketchSize) -> List<Sighting> {
+// Returns the sightings at `since` or later that fewer than `size` others outrank. They have to be
+// in order of hash, with each hash once.
+pub fn prune(ordered: [Sighting], since: Moment, size: SketchSize) -> List<Sighting> {
   var kept = List<Sighting>(), newest = Heap<Moment>()
   for sighting in ordered {
-    if admit(edit newest, sighting.at, size) { kept.push(sighting) }
+    if sighting.at >= since and admit(edit newest, sighting.at, size) { kept.push(sighting) }
   }
 
   kept

@@ -1,4 +1,4 @@
-import ./model { SmallSighting, seen, useful, widened }
+import ./model { SmallSighting, second, seen, useful, widened }
 
 test "combining keeps each hash once, at its latest time" {
   combined = combine([seen(2, 5), seen(4, 1)], [seen(4, 3), seen(1, 9), seen(2, 0), seen(4, 2)])
@@ -6,18 +6,21 @@ test "combining keeps each hash once, at its latest time" {
 }
 
 test "a hash is dropped by the third smaller one that's no older" {
-  expect prune([seen(1, 6), seen(2, 6), seen(3, 4), seen(9, 5)], 3).has(seen(9, 5))
-  expect not prune([seen(1, 6), seen(2, 6), seen(3, 5), seen(9, 5)], 3).has(seen(9, 5))
+  expect prune([seen(1, 6), seen(2, 6), seen(3, 4), seen(9, 5)], second(0), 3).has(seen(9, 5))
+  expect not prune([seen(1, 6), seen(2, 6), seen(3, 5), seen(9, 5)], second(0), 3).has(seen(9, 5))
 }
 
 test "larger hashes never push out a smaller one, however new they are" {
   rising = List.filled_by(10, n => seen(n, n))
-  expect prune(rising, 3) == rising
+  expect prune(rising, second(0), 3) == rising
 }
 
 test "just the useful hashes are kept" (first: List<SmallSighting>, later: List<SmallSighting>) {
   size = each(3, 5)
-  kept = prune(combine([], widened(first)), size)
+  kept = prune(combine([], widened(first)), second(0), size)
   expect kept == useful(widened(first), size)
-  expect prune(combine(kept, widened(later)), size) == useful(widened(first + later), size)
+  expect prune(combine(kept, widened(later)), second(0), size)
+    == useful(widened(first + later), size)
 }
+
+expect prune([seen(1, 4), seen(2, 5), seen(3, 6)], second(5), 3) == [seen(2, 5), seen(3, 6)]
