@@ -47,7 +47,19 @@ pub Forgotten is Shown {
   }
 }
 
-// Makes an empty summary. Keep the secret from whoever chooses the items.
+pub type MergeError = different_secret | smaller_size
+
+pub MergeError is Shown {
+  fn text(self) -> Text {
+    match self {
+      :different_secret => "the other summary was made with a different secret"
+      :smaller_size => "the other summary's size is smaller, so it may lack hashes that are needed"
+    }
+  }
+}
+
+// Makes an empty summary. Summaries that will be merged need the same secret, which should be kept
+// from whoever chooses the items.
 pub fn Summary.new(secret: [u8], size: SketchSize = default_size) -> Summary {
   Summary { size, hasher: Hasher.new(secret) }
 }
@@ -65,6 +77,18 @@ pub fn Summary.add_hash(edit self, hash: Hash, at: Moment) {
 
   // Settling goes through all that's held, so it waits for a batch that's as large.
   if @pending.size >= max(@settled.size, min_batch_size) { @settle() }
+}
+
+// Takes in all that another summary has seen. From then on, this one retains only the spans that
+// both of them did. Merging the same summary again changes nothing, and neither does a failure.
+pub fn Summary.merge(edit self, other: Summary) fails MergeError {
+  if other.hasher.fingerprint() != @hasher.fingerprint() { fail :different_secret }
+  if other.size < @size { fail :smaller_size }
+
+  @retained_since = max(@retained_since, other.retained_since)
+  @pending.extend(other.settled)
+  @pending.extend(other.pending)
+  @settle()
 }
 
 // Gives up the spans that start before a moment, for good. It takes constant time, and the memory

@@ -1,5 +1,5 @@
 import random
-import ./model { SmallHash, SmallTime, second, seen }
+import ./model { SmallHash, SmallSighting, SmallTime, second, seen, widened }
 
 fn summary_of(sightings: [Sighting], size: SketchSize = 3) -> Summary {
   var summary = Summary.new("secret", size)
@@ -58,7 +58,43 @@ test "a timestamp far in the future costs the others nothing" {
   expect summary.smallest_hashes(second(0)) == [1, 5, 6]
 }
 
-type Step = add(SmallHash, SmallTime) | forget_before(SmallTime) | settle
+test "an item that two servers saw is counted once, at its later time" {
+  var east = summary_of([seen(1, 3), seen(2, 1)], 8)
+  east.merge(summary_of([seen(1, 2), seen(2, 4), seen(3, 0)], 8))
+  expect east.sightings() == [seen(1, 3), seen(2, 4), seen(3, 0)]
+}
+
+test "a merge that would give wrong counts is refused, and changes nothing" {
+  var summary = summary_of([seen(1, 1)], 4), stranger = Summary.new("another", 4)
+  stranger.add("ann", second(9))
+  stranger.forget_before(second(5))
+  expect summary.merge(stranger) fails :different_secret
+  expect summary.merge(summary_of([seen(2, 2)], 3)) fails :smaller_size
+  expect summary.smallest_hashes(second(0)) == [1]
+}
+
+test "a merged summary refuses a span that either side has forgotten" {
+  var short = summary_of([seen(1, 4), seen(2, 6)]), long = summary_of([seen(3, 4), seen(4, 6)])
+  short.forget_before(second(5))
+  var (merged, other) = each((short, long), (long, short))
+  merged.merge(other)
+  expect merged.count_since(second(4)) fails Forgotten { retained_since: second(5) }
+  expect merged.smallest_hashes(second(5)) == [2, 4]
+}
+
+test "the order of merges and their repeats don't matter" (servers: List<List<SmallSighting>>) {
+  summaries = servers.map(sightings => summary_of(widened(sightings)))
+  var forward = summary_of([]), backward = summary_of([])
+  for summary in summaries + summaries { forward.merge(summary) }
+  for summary in reverse summaries { backward.merge(summary) }
+  expect forward.sightings() == backward.sightings()
+  expect forward.sightings() == summary_of(servers.flat_map(widened)).sightings()
+}
+
+// A summary of another server, which is as large as the one that it's merged into, or larger.
+data Peer { sightings: List<SmallSighting>, is_settled: Bool, is_larger: Bool }
+
+type Step = add(SmallHash, SmallTime) | merge(Peer) | forget_before(SmallTime) | settle
 
 test "a summary agrees with one that remembers everything" (steps: List<Step>) {
   size = each(3, 5)
@@ -68,6 +104,12 @@ test "a summary agrees with one that remembers everything" (steps: List<Step>) {
       :add(hash, at) => {
         summary.add_hash(hash, second(at))
         history.push(seen(hash, at))
+      }
+      :merge(peer) => {
+        var other = summary_of(widened(peer.sightings), size + Int(peer.is_larger))
+        if peer.is_settled { other.settle() }
+        summary.merge(other)
+        history.extend(widened(peer.sightings))
       }
       :forget_before(at) => {
         summary.forget_before(second(at))

@@ -13,3 +13,7 @@ pub fn Hasher.new(secret: [u8]) -> Hasher {
 }
 
 pub fn Hasher.hash(self, item: [u8]) -> Hash { Int(siphash.siphash(@key, item) >> 1) }
+
+// Tells hashers apart without giving away the key. It's made by another function than the hashes
+// are, so it isn't the hash of any item.
+pub fn Hasher.fingerprint(self) -> u64 { sha256.sha256(@key).le64(0) else panic("it has 32 bytes") }
