@@ -10,6 +10,7 @@ pub module
 import ./estimates
 import ./hashing { Hasher }
 import ./ranking
+import ./snapshots { Snapshot }
 
 pub type Estimate = estimates.Estimate
 pub type Hash = ranking.Hash
@@ -54,6 +55,17 @@ pub MergeError is Shown {
     match self {
       :different_secret => "the other summary was made with a different secret"
       :smaller_size => "the other summary's size is smaller, so it may lack hashes that are needed"
+    }
+  }
+}
+
+pub type DecodeError = damaged | different_secret
+
+pub DecodeError is Shown {
+  fn text(self) -> Text {
+    match self {
+      :damaged => "the bytes are damaged, or aren't a summary"
+      :different_secret => "the summary was made with a different secret"
     }
   }
 }
@@ -118,4 +130,32 @@ pub fn Summary.smallest_hashes(self, since: Moment) -> List<Hash> fails Forgotte
 // fewer than `size` of them.
 pub fn Summary.count_since(self, since: Moment) -> Estimate fails Forgotten {
   estimates.estimate(@smallest_hashes(since), @size)
+}
+
+// Returns bytes to save, or to send to another server. They hold neither the secret nor any item.
+pub fn Summary.encode(self) -> List<u8> {
+  snapshots.encode(Snapshot {
+    fingerprint: @hasher.fingerprint(),
+    size: @size,
+    retained_since: @retained_since,
+    sightings: @sightings(),
+  })
+}
+
+// Reads what `encode` wrote, given the secret that the summary was made with.
+pub fn Summary.decode(encoded: [u8], secret: [u8]) -> Summary fails DecodeError {
+  snapshot = snapshots.decode(encoded) else fail :damaged
+  hasher = Hasher.new(secret)
+  if snapshot.fingerprint != hasher.fingerprint() { fail :different_secret }
+
+  // Nothing says that the sender's sightings are in order, so they're settled like new ones.
+  var summary = Summary {
+    size: snapshot.size,
+    retained_since: snapshot.retained_since,
+    hasher,
+    pending: snapshot.sightings,
+  }
+
+  summary.settle()
+  summary
 }

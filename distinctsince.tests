@@ -1,3 +1,4 @@
+import codec
 import random
 import ./model { SmallHash, SmallSighting, SmallTime, second, seen, widened }
 
@@ -91,10 +92,58 @@ test "the order of merges and their repeats don't matter" (servers: List<List<Sm
   expect forward.sightings() == summary_of(servers.flat_map(widened)).sightings()
 }
 
+test "a decoded summary has its size, its retained span and its hashes" {
+  var sent = Summary.new("secret", 5)
+  sent.add("ann", second(7))
+  sent.forget_before(second(2))
+  var received = Summary.decode(sent.encode(), "secret")
+  received.add("ann", second(8))
+  expect received.size == 5 and received.retained_since == second(2)
+  expect received.sightings() == [seen(sent.hash("ann"), 8)]
+}
+
+const first_release_hex =
+  "84bdba17dcfcfaf7fea202ad4214b91a40420f011ac0c62d023fffffffffffffff07031f3ed7904ac7cbfe960831b8ea"
+
+test "bytes that the first release wrote can still be read" {
+  encoded = codec.from_hex(first_release_hex) else panic("it's hex")
+  expect Summary.decode(encoded, "secret").sightings() == [seen(1, 1), seen(2, 3)]
+}
+
+test "decoding takes the right secret, which isn't in the bytes" {
+  encoded = summary_of([seen(1, 1)]).encode()
+  expect Summary.decode(encoded, "another") fails :different_secret
+  expect not encoded.contains("secret")
+}
+
+test "bytes that are cut short, extended or have a flipped bit are refused" {
+  encoded = summary_of([seen(1, 1), seen(2, 3)]).encode()
+  expect Summary.decode(concat([encoded, "x"]), "secret") fails :damaged
+  for at in 0..encoded.size {
+    expect Summary.decode(encoded[..at], "secret") fails :damaged
+    for bit in 0..8 {
+      var flipped = copy encoded
+      flipped[at] ^= u8(1 << bit)
+      expect Summary.decode(flipped, "secret") fails :damaged
+    }
+  }
+}
+
+test "a sender's sightings may be in any order" (sightings: List<SmallSighting>) {
+  encoded = snapshots.encode(Snapshot {
+    fingerprint: Hasher.new("secret").fingerprint(),
+    size: 3,
+    retained_since: second(0),
+    sightings: widened(sightings),
+  })
+
+  expect_agreement(Summary.decode(encoded, "secret"), widened(sightings), List.filled_by(9, second))
+}
+
 // A summary of another server, which is as large as the one that it's merged into, or larger.
 data Peer { sightings: List<SmallSighting>, is_settled: Bool, is_larger: Bool }
 
-type Step = add(SmallHash, SmallTime) | merge(Peer) | forget_before(SmallTime) | settle
+type Step = add(SmallHash, SmallTime) | merge(Peer) | forget_before(SmallTime) | settle | send
 
 test "a summary agrees with one that remembers everything" (steps: List<Step>) {
   size = each(3, 5)
@@ -116,6 +165,7 @@ test "a summary agrees with one that remembers everything" (steps: List<Step>) {
         retained = max(retained, second(at))
       }
       :settle => summary.settle()
+      :send => summary = Summary.decode(summary.encode(), "secret")
     }
 
     history.retain(sighting => sighting.at >= retained)
