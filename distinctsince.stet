@@ -24,6 +24,7 @@ pub const default_size = 1024
 const min_batch_size = 64
 
 const earliest_moment = Moment.epoch() - (1 << 59) * 1us
+const latest_moment = Moment.epoch() + (1 << 59) * 1us
 
 pub type Summary {
   pub readonly size: SketchSize,
@@ -38,6 +39,9 @@ pub type Summary {
   // The sightings since then, as they arrived.
   pending: List<Sighting> = [],
 }
+
+// Where a span has to start to reach a count, and what its count then is.
+pub data Reach { since: Moment, estimate: Estimate }
 
 // Part of the span has been forgotten, so a count of it could be too low.
 pub data Forgotten { retained_since: Moment }
@@ -122,14 +126,41 @@ pub fn Summary.sightings(self) -> List<Sighting> {
 // Returns the smallest `size` hashes that were seen at `since` or later, in rising order, or all of
 // them if there are fewer.
 pub fn Summary.smallest_hashes(self, since: Moment) -> List<Hash> fails Forgotten {
-  if since < @retained_since { fail Forgotten { retained_since: @retained_since } }
+  @check_retained(since)
   ranking.smallest_since(@settled, @pending, since, @size)
 }
 
 // Counts the different items that were seen at `since` or later. The count is exact if there are
 // fewer than `size` of them.
 pub fn Summary.count_since(self, since: Moment) -> Estimate fails Forgotten {
-  estimates.estimate(@smallest_hashes(since), @size)
+  @check_retained(since)
+  @estimate(since)
+}
+
+// Finds how far back to look for `count` different items: the latest moment whose `count_since` is
+// at least that. Returns none if even the longest retained span has fewer.
+pub fn Summary.look_back_for(self, count: Int) -> Reach? {
+  require count >= 1
+
+  var enough = @retained_since, too_late = latest_moment
+  if @estimate(enough).count < count { return none }
+  if @estimate(too_late).count >= count { enough = too_late }
+
+  // A shorter span never has a higher count, so a binary search finds the moment.
+  while too_late - enough > 1us {
+    middle = enough + (too_late - enough) / 2
+    if @estimate(middle).count >= count { enough = middle } else { too_late = middle }
+  }
+
+  Reach { since: enough, estimate: @estimate(enough) }
+}
+
+fn Summary.check_retained(self, since: Moment) fails Forgotten {
+  if since < @retained_since { fail Forgotten { retained_since: @retained_since } }
+}
+
+fn Summary.estimate(self, since: Moment) -> Estimate {
+  estimates.estimate(ranking.smallest_since(@settled, @pending, since, @size), @size)
 }
 
 // Returns bytes to save, or to send to another server. They hold neither the secret nor any item.
