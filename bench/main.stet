@@ -1,0 +1,35 @@
+// Times a summary on a stream of different items, of which one arrives every 100 microseconds.
+import distinctsince { Summary }
+
+const item_count = 20_000_000
+const query_count = 100
+
+fn main() {
+  start = Moment.epoch()
+  end = start + item_count * 100us
+  for size in [256, 1024, 16_384] {
+    var summary = Summary.new("secret", size), timer = Clock.monotonic()
+    for n in 0..item_count { summary.add(u64(n).le_bytes(), start + n * 100us) }
+    add_ns = (Clock.monotonic() - timer).micros() * 1000 / item_count
+    Console.print("size {size}: {summary.count_since(start)} of {item_count.with_commas()}")
+    Console.print("  add: {add_ns} ns")
+
+    timer = Clock.monotonic()
+    var total = 0
+    for n in 0..query_count {
+      total += summary.count_since(start + (end - start) / query_count * n).count
+    }
+
+    Console.print("  count_since: {(Clock.monotonic() - timer) / query_count} (total {total})")
+
+    timer = Clock.monotonic()
+    reach = summary.look_back_for(100_000) else panic("there are far more")
+    Console.print("  look_back_for: {Clock.monotonic() - timer} (back {end - reach.since})")
+
+    timer = Clock.monotonic()
+    encoded = summary.encode()
+    summary.merge(Summary.decode(encoded, "secret"))
+    Console.print("  encode, decode and merge: {Clock.monotonic() - timer}")
+    Console.print("  {summary.sightings().size} hashes in {encoded.size} bytes")
+  }
+}

@@ -1,0 +1,17 @@
+import system { FakeLog, FakeStdout }
+
+test "the merged summary answers the operator's questions" {
+  var stdout = FakeStdout.new()
+  code = with Console = edit stdout, Log = FakeLog.new() { main() }
+  expect code == 0
+  expect stdout.out.utf8_lossy() == """
+    West sends 63,134 bytes.
+    Last 1 min: exactly 598 (really 598)
+    Last 5 min: about 2,928 ± 74 (really 2,898)
+    Last 20 min: about 10,386 ± 308 (really 10,317)
+    Last 60 min: about 25,143 ± 770 (really 23,751)
+    10,000 clients takes about 19 min.
+    The last two hours are no longer retained.
+
+    """
+}
