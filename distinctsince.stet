@@ -9,7 +9,7 @@ pub module
 
 import ./estimates
 import ./hashing { Hasher }
-import ./ranking
+import ./ranking { is_ordered }
 import ./snapshots { Snapshot }
 
 pub type Estimate = estimates.Estimate
@@ -39,6 +39,7 @@ pub type Summary {
   // The sightings since then, as they arrived.
   pending: List<Sighting> = [],
 }
+  claim is_ordered(@settled)
 
 // Where a span has to start to reach a count, and what its count then is.
 pub data Reach { since: Moment, estimate: Estimate }

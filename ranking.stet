@@ -4,6 +4,8 @@
 // second then has the first too. So once `size` different hashes outrank a sighting, it can never
 // again be among the `size` smallest of any span.
 
+part lemmas/ranking
+
 // A hash has 63 bits, so that it and every count that's estimated from it fit in an Int.
 pub type Hash = Int where it >= 0
 
@@ -16,10 +18,24 @@ pub data Sighting { hash: Hash, at: Moment }
 // Puts sightings in any order together with a list that's already in order of hash. The result is
 // in that order too, and has each hash once, with its latest time.
 pub fn combine(ordered: [Sighting], take others: List<Sighting>) -> List<Sighting> {
+  proved require is_ordered(ordered)
+  claim is_ordered(result)
+  claim every each in result { ordered.has(each) or (old others).has(each) }
+  claim every each in ordered { was_seen(result, each.hash, each.at) }
+  claim every each in old others { was_seen(result, each.hash, each.at) }
+
   others.sort_by_int(sighting => sighting.hash)
 
   var combined = List<Sighting>(), i = 0, j = 0
   while i < ordered.size or j < others.size {
+    invariant is_ordered(combined)
+    invariant every each in combined { ordered.has(each) or others.has(each) }
+    invariant every n in 0..i { was_seen(combined, ordered[n].hash, ordered[n].at) }
+    invariant every n in 0..j { was_seen(combined, others[n].hash, others[n].at) }
+    invariant i == ordered.size or every each in combined { each.hash <= ordered[i].hash }
+    invariant j == others.size or every each in combined { each.hash <= others[j].hash }
+    decreases ordered.size - i + others.size - j
+
     if j == others.size or (i < ordered.size and ordered[i].hash <= others[j].hash) {
       push_latest(edit combined, ordered[i])
       i += 1
@@ -34,6 +50,13 @@ pub fn combine(ordered: [Sighting], take others: List<Sighting>) -> List<Sightin
 
 // Adds a sighting at the end, or if its hash is already there, keeps the later of the two.
 fn push_latest(edit ordered: List<Sighting>, sighting: Sighting) {
+  proved require is_ordered(ordered), every each in ordered { each.hash <= sighting.hash }
+  claim is_ordered(ordered) and was_seen(ordered, sighting.hash, sighting.at)
+  claim every each in ordered { each == sighting or (old ordered).has(each) }
+  claim every hash: Hash, since: Moment {
+    if was_seen(old ordered, hash, since) { was_seen(ordered, hash, since) }
+  }
+
   if ordered.last() is some(last) and last.hash == sighting.hash {
     if last.at < sighting.at { ordered[ordered.size - 1] = sighting }
   } else {
@@ -44,8 +67,23 @@ fn push_latest(edit ordered: List<Sighting>, sighting: Sighting) {
 // Returns the sightings at `since` or later that fewer than `size` others outrank. They have to be
 // in order of hash, with each hash once.
 pub fn prune(ordered: [Sighting], since: Moment, size: SketchSize) -> List<Sighting> {
+  proved require is_ordered(ordered)
+  claim is_ordered(result)
+  claim every each in result { ordered.has(each) and each.at >= since }
+  claim every each in result { rank(result, each.hash, each.at) < size }
+  claim every each in ordered { each.at < since or covers(result, each, size) }
+
   var kept = List<Sighting>(), newest = Heap<Moment>()
-  for sighting in ordered {
+  for index, sighting in ordered {
+    invariant is_ordered(kept) and is_heap(newest.items(), is_older) and newest.size <= size
+    invariant every each in kept { ordered[..index].has(each) and each.at >= since }
+    invariant every each in kept { rank(kept, each.hash, each.at) < size }
+    invariant every n in 0..index { ordered[n].at < since or covers(kept, ordered[n], size) }
+    invariant every start: Moment {
+      times_since(newest.items(), start) == min(size, sightings_since(kept, start))
+    }
+
+    proof effect_of_push(kept, sighting)
     if sighting.at >= since and admit(edit newest, sighting.at, size) { kept.push(sighting) }
   }
 
@@ -54,16 +92,27 @@ pub fn prune(ordered: [Sighting], since: Moment, size: SketchSize) -> List<Sight
 
 // Adds a time to a heap of the `size` newest ones. Returns false if that many are already as new.
 fn admit(edit newest: Heap<Moment>, at: Moment, size: SketchSize) -> Bool {
+  proved require is_heap(newest.items(), is_older), newest.size <= size
+  claim is_heap(newest.items(), is_older) and newest.size <= size
+  claim result == (times_since((old newest).items(), at) < size)
+  claim every start: Moment {
+    times_since(newest.items(), start)
+      == min(size, times_since((old newest).items(), start) + Int(result and at >= start))
+  }
+
+  proof heap_root_is_minimum(newest.items(), is_older)
   if newest.size < size {
-    newest.push(at, (a, b) => a < b)
+    newest.push(at, is_older)
     return true
   }
 
   oldest = newest.peek() else panic("a full heap isn't empty")
   if at <= oldest { return false }
-  newest.replace_first(at, (a, b) => a < b)
+  newest.replace_first(at, is_older)
   true
 }
+
+fn is_older(a: Moment, b: Moment) -> Bool { a < b }
 
 // Returns the `size` smallest hashes that were seen at `since` or later, in rising order. They
 // come from a list that's in order of hash, with each hash once, and from others in any order.
@@ -96,4 +145,27 @@ fn first_since(ordered: [Sighting], since: Moment, size: SketchSize) -> List<Has
   }
 
   hashes
+}
+
+// The claims are written in terms of these definitions, which are never compiled.
+
+pub spec fn was_seen(sightings: [Sighting], hash: Int, since: Moment) -> Bool {
+  any each in sightings { each.hash == hash and each.at >= since }
+}
+
+// The sightings are in order of hash, and have each hash once.
+pub spec fn is_ordered(sightings: [Sighting]) -> Bool {
+  every j in 0..sightings.size {
+    every i in 0..j { sightings[i].hash < sightings[j].hash }
+  }
+}
+
+// How many of the sightings would outrank one of this hash, at this time.
+pub spec fn rank(sightings: [Sighting], hash: Int, at: Moment) -> Int {
+  sightings.count(each => each.hash < hash and each.at >= at)
+}
+
+// A sighting would add nothing to those that are kept: it's a repeat, or it's outranked.
+pub spec fn covers(kept: [Sighting], sighting: Sighting, size: Int) -> Bool {
+  was_seen(kept, sighting.hash, sighting.at) or rank(kept, sighting.hash, sighting.at) >= size
 }
