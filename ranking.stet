@@ -122,24 +122,47 @@ pub fn smallest_since(
   since: Moment,
   size: SketchSize,
 ) -> List<Hash> {
+  proved require is_ordered(ordered)
+  claim is_sketch(result, ordered + others, since, size)
+
   var hashes = first_since(ordered, since, size)
+  spec first = hashes
 
   // Few of the others are small enough to matter, so this saves sorting the rest.
   ceiling = if hashes.size == size { hashes[size - 1] } else { Int.max_value() }
-  for sighting in others {
+  for index, sighting in others {
+    invariant every hash in first { hashes.has(hash) }
+    invariant every hash in hashes { first.has(hash) or was_seen(others, hash, since) }
+    invariant every each in others[..index] {
+      each.hash > ceiling or each.at < since or hashes.has(each.hash)
+    }
+
     if sighting.hash <= ceiling and sighting.at >= since { hashes.push(sighting.hash) }
   }
 
+  spec candidates = hashes
   hashes.sort()
   hashes.dedup()
+  prove is_rising(hashes)
+  prove every hash in candidates { hashes.has(hash) }
+  prove every hash in hashes { candidates.has(hash) }
   hashes.truncate(size)
+  prove every hash in candidates { accounts_for(hashes, hash, size) }
+  proof if first.size == size { no_higher(hashes, first, size - 1, size) }
   hashes
 }
 
 // Returns the hashes of the first `size` sightings that are at `since` or later.
 fn first_since(ordered: [Sighting], since: Moment, size: SketchSize) -> List<Hash> {
+  proved require is_ordered(ordered)
+  claim is_sketch(result, ordered, since, size)
+
   var hashes = List<Hash>()
-  for sighting in ordered {
+  for index, sighting in ordered {
+    invariant is_rising(hashes) and hashes.size <= size
+    invariant every hash in hashes { was_seen(ordered[..index], hash, since) }
+    invariant every each in ordered[..index] { each.at < since or hashes.has(each.hash) }
+
     if hashes.size == size { break }
     if sighting.at >= since { hashes.push(sighting.hash) }
   }
@@ -168,4 +191,23 @@ pub spec fn rank(sightings: [Sighting], hash: Int, at: Moment) -> Int {
 // A sighting would add nothing to those that are kept: it's a repeat, or it's outranked.
 pub spec fn covers(kept: [Sighting], sighting: Sighting, size: Int) -> Bool {
   was_seen(kept, sighting.hash, sighting.at) or rank(kept, sighting.hash, sighting.at) >= size
+}
+
+// The hashes are the `size` smallest that were seen in a span, or all of them if there are fewer.
+pub spec fn is_sketch(hashes: [Hash], sightings: [Sighting], since: Moment, size: Int) -> Bool {
+  is_rising(hashes)
+    and hashes.size <= size
+    and (every hash in hashes { was_seen(sightings, hash, since) })
+    and every each in sightings { each.at < since or accounts_for(hashes, each.hash, size) }
+}
+
+pub spec fn is_rising(hashes: [Hash]) -> Bool {
+  every j in 0..hashes.size {
+    every i in 0..j { hashes[i] < hashes[j] }
+  }
+}
+
+// A sketch has this hash, or else is full of smaller ones.
+pub spec fn accounts_for(hashes: [Hash], hash: Int, size: Int) -> Bool {
+  hashes.has(hash) or (hashes.size == size and every each in hashes { each < hash })
 }

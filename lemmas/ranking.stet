@@ -18,3 +18,78 @@ proof fn effect_of_push(kept: [Sighting], next: Sighting) {
     sightings_since(kept + [next], since) == sightings_since(kept, since) + Int(next.at >= since)
   }
 }
+
+// A sketch that accounts for all of another's hashes is no higher than it at any position.
+pub proof fn no_higher(sketch: [Hash], other: [Hash], position: Int, size: Int) {
+  require is_rising(sketch), is_rising(other), 0 <= position < other.size <= size
+  require every hash in other { accounts_for(sketch, hash, size) }
+  claim position < sketch.size and sketch[position] <= other[position]
+  decreases position
+
+  if position > 0 { no_higher(sketch, other, position - 1, size) }
+  prove accounts_for(sketch, other[position], size)
+}
+
+// No more sightings can outrank one than there are hashes for them to have.
+proof fn rank_at_most(ordered: [Sighting], hash: Int, at: Moment, hashes: [Hash]) {
+  require is_ordered(ordered)
+  require every each in ordered {
+    if each.hash < hash and each.at >= at { hashes.has(each.hash) }
+  }
+
+  claim rank(ordered, hash, at) <= hashes.size
+
+  pigeonhole(ordered.filter(each => each.hash < hash and each.at >= at), each => each.hash, hashes)
+}
+
+// What outranks a sighting also outranks any with a hash that's no smaller and a time no later.
+pub proof fn rank_grows(sightings: [Sighting], better: Sighting, worse: Sighting) {
+  require better.hash <= worse.hash, better.at >= worse.at
+  claim rank(sightings, better.hash, better.at) <= rank(sightings, worse.hash, worse.at)
+}
+
+// This is why dropping is safe: if what outranked a sighting is dropped in turn, whatever took its
+// place outranks that sighting too.
+pub proof fn stays_covered(before: [Sighting], after: [Sighting], sighting: Sighting, size: Int) {
+  require is_ordered(before), covers(before, sighting, size)
+  require every each in before { each.at < sighting.at or covers(after, each, size) }
+  claim covers(after, sighting, size)
+
+  if before.first_where(
+    each => each.hash <= sighting.hash
+      and each.at >= sighting.at
+      and rank(after, each.hash, each.at) >= size
+  ) is some(outranked) {
+    rank_grows(after, outranked, sighting)
+  } else {
+    better = after.filter(each => each.hash < sighting.hash and each.at >= sighting.at)
+    prove every each in before {
+      if each.hash < sighting.hash and each.at >= sighting.at {
+        was_seen(after, each.hash, each.at) and any other in better { other.hash == each.hash }
+      }
+    }
+
+    rank_at_most(before, sighting.hash, sighting.at, better.map(each => each.hash))
+  }
+}
+
+// A sketch of what's kept also accounts for the sightings that were dropped.
+pub proof fn accounts_for_covered(
+  hashes: [Hash],
+  kept: [Sighting],
+  sighting: Sighting,
+  size: SketchSize,
+) {
+  require is_ordered(kept), covers(kept, sighting, size), is_rising(hashes), hashes.size <= size
+  require every each in kept {
+    each.at < sighting.at or accounts_for(hashes, each.hash, size)
+  }
+
+  claim accounts_for(hashes, sighting.hash, size)
+
+  if hashes.size < size {
+    rank_at_most(kept, sighting.hash, sighting.at, hashes)
+  } else if sighting.hash <= hashes[size - 1] {
+    rank_at_most(kept, sighting.hash, sighting.at, hashes[..size - 1])
+  }
+}
