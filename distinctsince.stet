@@ -7,9 +7,11 @@
 
 pub module
 
+part lemmas/summary
+
 import ./estimates
 import ./hashing { Hasher }
-import ./ranking { is_ordered }
+import ./ranking { covers, is_ordered, is_sketch, rank }
 import ./snapshots { Snapshot }
 
 pub type Estimate = estimates.Estimate
@@ -38,8 +40,18 @@ pub type Summary {
 
   // The sightings since then, as they arrived.
   pending: List<Sighting> = [],
+
+  // Every sighting that was ever added or merged in. Only claims use it, and it takes no memory.
+  pub readonly history: ProofOnly<List<Sighting>> = proof_only([]),
 }
   claim is_ordered(@settled)
+
+  // Nothing is made up, and nothing that matters is lost.
+  claim every each in @settled { @history.has(each) }
+  claim every each in @pending { @history.has(each) }
+  claim every each in @history {
+    each.at < @retained_since or @pending.has(each) or covers(@settled, each, @size)
+  }
 
 // Where a span has to start to reach a count, and what its count then is.
 pub data Reach { since: Moment, estimate: Estimate }
@@ -78,11 +90,19 @@ pub DecodeError is Shown {
 // Makes an empty summary. Summaries that will be merged need the same secret, which should be kept
 // from whoever chooses the items.
 pub fn Summary.new(secret: [u8], size: SketchSize = default_size) -> Summary {
+  claim result.size == size and result.history.is_empty()
+  claim every moment: Moment { result.retained_since <= moment }
+
   Summary { size, hasher: Hasher.new(secret) }
 }
 
 // Records that an item was seen. Times may come in any order.
-pub fn Summary.add(edit self, item: [u8], at: Moment) { @add_hash(@hash(item), at) }
+pub fn Summary.add(edit self, item: [u8], at: Moment) {
+  claim @history == old @history + [Sighting { hash: @hash(item), at }]
+  claim @has_settings_of(old self) and @retained_since == old @retained_since
+
+  @add_hash(@hash(item), at)
+}
 
 // Returns the hash that stands for an item.
 pub fn Summary.hash(self, item: [u8]) -> Hash { @hasher.hash(item) }
@@ -90,7 +110,11 @@ pub fn Summary.hash(self, item: [u8]) -> Hash { @hasher.hash(item) }
 // Records a hash that `hash` returned. Numbers from elsewhere give sound estimates only if they're
 // spread evenly over all of Hash.
 pub fn Summary.add_hash(edit self, hash: Hash, at: Moment) {
+  claim @history == old @history + [Sighting { hash, at }]
+  claim @has_settings_of(old self) and @retained_since == old @retained_since
+
   @pending.push(Sighting { hash, at })
+  @history = proof_only(@history + [Sighting { hash, at }])
 
   // Settling goes through all that's held, so it waits for a batch that's as large.
   if @pending.size >= max(@settled.size, min_batch_size) { @settle() }
@@ -99,36 +123,77 @@ pub fn Summary.add_hash(edit self, hash: Hash, at: Moment) {
 // Takes in all that another summary has seen. From then on, this one retains only the spans that
 // both of them did. Merging the same summary again changes nothing, and neither does a failure.
 pub fn Summary.merge(edit self, other: Summary) fails MergeError {
+  claim succeeds == (other.hasher.fingerprint() == @hasher.fingerprint() and other.size >= @size)
+  claim if fails { identical(self, old self) }
+  claim if succeeds {
+    @history == old @history + other.history and @has_settings_of(old self)
+  }
+
+  claim if succeeds {
+    @retained_since == max(old @retained_since, other.retained_since)
+  }
+
   if other.hasher.fingerprint() != @hasher.fingerprint() { fail :different_secret }
   if other.size < @size { fail :smaller_size }
 
-  @retained_since = max(@retained_since, other.retained_since)
-  @pending.extend(other.settled)
-  @pending.extend(other.pending)
-  @settle()
+  since = max(@retained_since, other.retained_since)
+  merged = ranking.compact(@settled, @pending + other.settled + other.pending, since, @size)
+  proof covers_history(self, merged, since, @size)
+  proof covers_history(other, merged, since, @size)
+
+  @retained_since = since
+  @settled = merged
+  @pending.clear()
+  @history = proof_only(@history + other.history)
 }
 
 // Gives up the spans that start before a moment, for good. It takes constant time, and the memory
 // is freed with the next batch.
 pub fn Summary.forget_before(edit self, moment: Moment) {
+  claim @retained_since == max(old @retained_since, moment)
+  claim @history == old @history and @has_settings_of(old self)
+
   @retained_since = max(@retained_since, moment)
 }
 
 fn Summary.settle(edit self) {
+  claim identical(self, Summary { ..old self, settled: @settled, pending: [] })
+
   @settled = @sightings()
   @pending.clear()
 }
 
 // Returns each hash that's still useful, with the time that it was last seen, in order of hash.
 pub fn Summary.sightings(self) -> List<Sighting> {
-  ranking.prune(ranking.combine(@settled, @pending), @retained_since, @size)
+  claim is_ordered(result)
+  claim every each in result { @history.has(each) and each.at >= @retained_since }
+  claim every each in result { rank(result, each.hash, each.at) < @size }
+  claim every each in @history { each.at < @retained_since or covers(result, each, @size) }
+
+  // Each time is the latest for its hash, in whatever order they arrived.
+  claim every kept in result {
+    every each in @history { each.hash != kept.hash or each.at <= kept.at }
+  }
+
+  useful = ranking.compact(@settled, @pending, @retained_since, @size)
+  proof covers_history(self, useful, @retained_since, @size)
+  prove every kept in useful {
+    every each in @history { each.hash != kept.hash or each.at <= kept.at }
+  } by {
+    has_latest_time(useful, kept, @size)
+  }
+
+  useful
 }
 
 // Returns the smallest `size` hashes that were seen at `since` or later, in rising order, or all of
 // them if there are fewer.
 pub fn Summary.smallest_hashes(self, since: Moment) -> List<Hash> fails Forgotten {
+  claim fails == (since < @retained_since)
+  claim if succeeds { is_sketch(result, @history, since, @size) }
+
   @check_retained(since)
-  ranking.smallest_since(@settled, @pending, since, @size)
+  @sketch(since)
 }
 
 // Counts the different items that were seen at `since` or later. The count is exact if there are
@@ -149,6 +214,8 @@ pub fn Summary.look_back_for(self, count: Int) -> Reach? {
 
   // A shorter span never has a higher count, so a binary search finds the moment.
   while too_late - enough > 1us {
+    invariant enough >= @retained_since
+
     middle = enough + (too_late - enough) / 2
     if @estimate(middle).count >= count { enough = middle } else { too_late = middle }
   }
@@ -160,8 +227,19 @@ fn Summary.check_retained(self, since: Moment) fails Forgotten {
   if since < @retained_since { fail Forgotten { retained_since: @retained_since } }
 }
 
+fn Summary.sketch(self, since: Moment) -> List<Hash> {
+  proved require since >= @retained_since
+  claim is_sketch(result, @history, since, @size)
+
+  hashes = ranking.smallest_since(@settled, @pending, since, @size)
+  proof sketches_history(self, hashes, since)
+  hashes
+}
+
 fn Summary.estimate(self, since: Moment) -> Estimate {
-  estimates.estimate(ranking.smallest_since(@settled, @pending, since, @size), @size)
+  proved require since >= @retained_since
+
+  estimates.estimate(@sketch(since), @size)
 }
 
 // Returns bytes to save, or to send to another server. They hold neither the secret nor any item.
@@ -186,8 +264,14 @@ pub fn Summary.decode(encoded: [u8], secret: [u8]) -> Summary fails DecodeError 
     retained_since: snapshot.retained_since,
     hasher,
     pending: snapshot.sightings,
+    history: proof_only(snapshot.sightings),
   }
 
   summary.settle()
   summary
+}
+
+// Two summaries have the same size and the same secret.
+pub spec fn Summary.has_settings_of(self, other: Summary) -> Bool {
+  @size == other.size and identical(@hasher, other.hasher)
 }

@@ -15,9 +15,35 @@ pub type SketchSize = Int where it >= 3
 
 pub data Sighting { hash: Hash, at: Moment }
 
+// Returns the useful sightings of two lists, in order of hash. The first has to be in that order
+// already, with each hash once. Those before `since` are no longer useful.
+pub fn compact(
+  ordered: [Sighting],
+  others: [Sighting],
+  since: Moment,
+  size: SketchSize,
+) -> List<Sighting> {
+  proved require is_ordered(ordered)
+  claim is_ordered(result)
+  claim every each in result { (ordered.has(each) or others.has(each)) and each.at >= since }
+  claim every each in result { rank(result, each.hash, each.at) < size }
+  claim every each in ordered { each.at < since or covers(result, each, size) }
+  claim every each in others { each.at < since or covers(result, each, size) }
+
+  combined = combine(ordered, others)
+  kept = prune(combined, since, size)
+  prove every each: Sighting {
+    if each.at >= since and was_seen(combined, each.hash, each.at) { covers(kept, each, size) }
+  } by {
+    stays_covered(combined, kept, each, size)
+  }
+
+  kept
+}
+
 // Puts sightings in any order together with a list that's already in order of hash. The result is
 // in that order too, and has each hash once, with its latest time.
-pub fn combine(ordered: [Sighting], take others: List<Sighting>) -> List<Sighting> {
+fn combine(ordered: [Sighting], take others: List<Sighting>) -> List<Sighting> {
   proved require is_ordered(ordered)
   claim is_ordered(result)
   claim every each in result { ordered.has(each) or (old others).has(each) }
@@ -66,7 +92,7 @@ fn push_latest(edit ordered: List<Sighting>, sighting: Sighting) {
 
 // Returns the sightings at `since` or later that fewer than `size` others outrank. They have to be
 // in order of hash, with each hash once.
-pub fn prune(ordered: [Sighting], since: Moment, size: SketchSize) -> List<Sighting> {
+fn prune(ordered: [Sighting], since: Moment, size: SketchSize) -> List<Sighting> {
   proved require is_ordered(ordered)
   claim is_ordered(result)
   claim every each in result { ordered.has(each) and each.at >= since }

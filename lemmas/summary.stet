@@ -1,0 +1,40 @@
+part of distinctsince
+
+// Whatever covers the sightings that a summary holds also covers the ones that it dropped.
+proof fn covers_history(summary: Summary, kept: [Sighting], since: Moment, size: SketchSize) {
+  require since >= summary.retained_since, size <= summary.size
+  require every each in summary.settled { each.at < since or covers(kept, each, size) }
+  require every each in summary.pending { each.at < since or covers(kept, each, size) }
+  claim every each in summary.history { each.at < since or covers(kept, each, size) }
+
+  prove every each in summary.history {
+    if each.at >= since and not summary.pending.has(each) { covers(kept, each, size) }
+  } by {
+    ranking.stays_covered(summary.settled, kept, each, size)
+  }
+}
+
+// A sketch of the sightings that a summary holds is a sketch of all that it has seen.
+proof fn sketches_history(summary: Summary, hashes: [Hash], since: Moment) {
+  require since >= summary.retained_since
+  require is_sketch(hashes, summary.settled + summary.pending, since, summary.size)
+  claim is_sketch(hashes, summary.history, since, summary.size)
+
+  prove every each in summary.history {
+    if each.at >= since and not summary.pending.has(each) {
+      ranking.accounts_for(hashes, each.hash, summary.size)
+    }
+  } by {
+    ranking.accounts_for_covered(hashes, summary.settled, each, summary.size)
+  }
+}
+
+// If a later sighting of the same hash had been outranked, this one would have been too.
+proof fn has_latest_time(useful: [Sighting], kept: Sighting, size: SketchSize) {
+  require is_ordered(useful), useful.has(kept), rank(useful, kept.hash, kept.at) < size
+  claim every later: Sighting {
+    if later.hash == kept.hash and later.at > kept.at { not covers(useful, later, size) }
+  } by {
+    ranking.rank_grows(useful, later, kept)
+  }
+}
