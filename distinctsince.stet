@@ -199,6 +199,8 @@ pub fn Summary.smallest_hashes(self, since: Moment) -> List<Hash> fails Forgotte
 // Counts the different items that were seen at `since` or later. The count is exact if there are
 // fewer than `size` of them.
 pub fn Summary.count_since(self, since: Moment) -> Estimate fails Forgotten {
+  claim fails == (since < @retained_since)
+
   @check_retained(since)
   @estimate(since)
 }
@@ -207,6 +209,14 @@ pub fn Summary.count_since(self, since: Moment) -> Estimate fails Forgotten {
 // at least that. Returns none if even the longest retained span has fewer.
 pub fn Summary.look_back_for(self, count: Int) -> Reach? {
   require count >= 1
+  claim if result is some(reach) { identical(reach.estimate, @count_since(reach.since)) }
+
+  // A retained span reaches the count just when it starts no later than the moment that's found.
+  claim every since: Moment {
+    if @count_since(since) returns found {
+      (found.count >= count) == (result is some(reach) and since <= reach.since)
+    }
+  }
 
   var enough = @retained_since, too_late = latest_moment
   if @estimate(enough).count < count { return none }
@@ -214,7 +224,15 @@ pub fn Summary.look_back_for(self, count: Int) -> Reach? {
 
   // A shorter span never has a higher count, so a binary search finds the moment.
   while too_late - enough > 1us {
-    invariant enough >= @retained_since
+    invariant @retained_since <= enough <= too_late
+    invariant every since: Moment {
+      if @count_since(since) returns found {
+        (since > enough or found.count >= count)
+          and (since < too_late or enough == latest_moment or found.count < count)
+      }
+    }
+
+    decreases (too_late - enough).micros()
 
     middle = enough + (too_late - enough) / 2
     if @estimate(middle).count >= count { enough = middle } else { too_late = middle }
@@ -239,7 +257,17 @@ fn Summary.sketch(self, since: Moment) -> List<Hash> {
 fn Summary.estimate(self, since: Moment) -> Estimate {
   proved require since >= @retained_since
 
-  estimates.estimate(@sketch(since), @size)
+  // No longer span has a lower count, and no shorter one has a higher count.
+  claim every other: Moment {
+    if @count_since(other) returns found {
+      (other > since or found.count >= result.count)
+        and (other < since or found.count <= result.count)
+    }
+  }
+
+  hashes = @sketch(since)
+  proof compare_with_other_spans(self, hashes, since)
+  estimates.estimate(hashes, @size)
 }
 
 // Returns bytes to save, or to send to another server. They hold neither the secret nor any item.

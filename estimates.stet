@@ -1,6 +1,6 @@
 // Turns the smallest hashes of a span into a count, by the "k minimum values" estimator of Beyer
 // and others, "On Synopses for Distinct-Value Estimation Under Multiset Operations" (2007).
-import ./ranking { Hash, SketchSize }
+import ./ranking { Hash, SketchSize, accounts_for, is_rising }
 
 const possible_hashes: i128 = 1 << 63
 
@@ -21,10 +21,18 @@ pub Estimate is Shown {
 
 // Takes a span's smallest `size` hashes in rising order, or all of them if it has fewer.
 pub fn estimate(smallest: [Hash], size: SketchSize) -> Estimate {
+  proved require is_rising(smallest), smallest.size <= size
+  claim result.is_exact == (smallest.size < size)
+  claim result.count >= smallest.size
+  claim if result.is_exact {
+    result.count == smallest.size and result.standard_error == 0.0
+  }
+
   if smallest.size < size {
     return Estimate { count: smallest.size, standard_error: 0.0, is_exact: true }
   }
 
+  proof at_least_position(smallest, size - 1)
   count = count_from_largest(smallest[size - 1], size)
   variance = F64(count) * F64(count - size + 1) / F64(size - 2)
   Estimate { count, standard_error: variance.sqrt(), is_exact: false }
@@ -33,10 +41,40 @@ pub fn estimate(smallest: [Hash], size: SketchSize) -> Estimate {
 // If the hashes of a full sketch reach a fraction u of the way up their range, (size - 1) / u is an
 // unbiased count. It's worked out in integers, so that every machine gets the same one.
 fn count_from_largest(largest: Hash, size: SketchSize) -> Int {
-  require largest >= size - 1
+  proved require largest >= size - 1
 
   halves = i128(size - 1) * 2 * possible_hashes / (i128(largest) + 1)
 
   // The formula can give size - 1, but the sketch itself shows that there are more.
   max(Int((halves + 1) / 2), size)
+}
+
+proof fn at_least_position(hashes: [Hash], position: Int) {
+  require is_rising(hashes), 0 <= position < hashes.size
+  claim hashes[position] >= position
+  decreases position
+
+  if position > 0 { at_least_position(hashes, position - 1) }
+}
+
+// The sketch of more items never gives a lower count.
+pub proof fn count_grows(fewer: [Hash], more: [Hash], size: SketchSize) {
+  require is_rising(fewer), is_rising(more), fewer.size <= size, more.size <= size
+  require fewer.size <= Size.max_items(), more.size <= Size.max_items()
+  require every hash in fewer { accounts_for(more, hash, size) }
+  claim estimate(fewer, size).count <= estimate(more, size).count
+
+  if fewer.size > 0 { ranking.no_higher(more, fewer, fewer.size - 1, size) }
+  if fewer.size == size {
+    at_least_position(more, size - 1)
+    lower_counts_more(more[size - 1], fewer[size - 1], size)
+  }
+}
+
+proof fn lower_counts_more(low: Hash, high: Hash, size: SketchSize) {
+  require size - 1 <= low <= high
+  claim count_from_largest(low, size) >= count_from_largest(high, size)
+
+  prove (size - 1) * 2 * possible_hashes / (low + 1)
+    >= (size - 1) * 2 * possible_hashes / (high + 1)
 }

@@ -38,3 +38,20 @@ proof fn has_latest_time(useful: [Sighting], kept: Sighting, size: SketchSize) {
     ranking.rank_grows(useful, later, kept)
   }
 }
+
+// A span has all the sightings of a shorter one, so its count is at least as high.
+proof fn compare_with_other_spans(summary: Summary, hashes: [Hash], since: Moment) {
+  require is_sketch(hashes, summary.history, since, summary.size), hashes.size <= Size.max_items()
+
+  spec count = estimates.estimate(hashes, summary.size).count
+  claim every other: Moment {
+    if summary.count_since(other) returns found {
+      (other > since or found.count >= count) and (other < since or found.count <= count)
+    }
+  } by {
+    if other >= summary.retained_since and summary.sketch(other) returns others {
+      if other <= since { estimates.count_grows(hashes, others, summary.size) }
+      if other >= since { estimates.count_grows(others, hashes, summary.size) }
+    }
+  }
+}

@@ -1,0 +1,76 @@
+// The package's laws about several calls or several summaries. This file is only here for its
+// proofs. A summary's `history` is every sighting that it was given, in the order that they came.
+import ./distinctsince { Hash, Sighting, Summary }
+import ./estimates
+import ./ranking { accounts_for, is_rising, no_higher, was_seen }
+
+// Each hash that one summary saw in its span, the other saw in its own.
+spec fn is_within(a: Summary, a_since: Moment, b: Summary, b_since: Moment) -> Bool {
+  every each in a.history { each.at < a_since or was_seen(b.history, each.hash, b_since) }
+}
+
+// The answer depends on nothing but which hashes were seen in the span. So it isn't changed by
+// their order, by repeats, by what came before, or by which server saw them.
+pub proof fn same_hashes_same_answer(a: Summary, a_since: Moment, b: Summary, b_since: Moment) {
+  require a.size == b.size, a_since >= a.retained_since, b_since >= b.retained_since
+  require is_within(a, a_since, b, b_since), is_within(b, b_since, a, a_since)
+  claim a.smallest_hashes(a_since) == b.smallest_hashes(b_since)
+  claim identical(a.count_since(a_since), b.count_since(b_since))
+
+  if a.smallest_hashes(a_since) returns of_a and b.smallest_hashes(b_since) returns of_b {
+    same_sketch(of_a, of_b, a.size)
+  }
+}
+
+// For any retained span, the smallest hashes are those of a fresh sketch of that span alone.
+pub proof fn matches_a_fresh_sketch(summary: Summary, since: Moment, fresh: Summary) {
+  require since >= summary.retained_since, since >= fresh.retained_since, fresh.size == summary.size
+  require fresh.history == summary.history.filter(each => each.at >= since)
+  claim summary.smallest_hashes(since) == fresh.smallest_hashes(fresh.retained_since)
+
+  same_hashes_same_answer(summary, since, fresh, fresh.retained_since)
+}
+
+// A count is exact just when the span has fewer distinct hashes than the sketch size.
+pub proof fn small_spans_are_exact(summary: Summary, since: Moment, distinct: [Hash]) {
+  require since >= summary.retained_since, is_rising(distinct)
+  require every hash in distinct { was_seen(summary.history, hash, since) }
+  require every each in summary.history { each.at < since or distinct.has(each.hash) }
+  claim summary.smallest_hashes(since) == distinct[..min(distinct.size, summary.size)]
+  claim summary.count_since(since).is_exact == (distinct.size < summary.size)
+  claim if distinct.size < summary.size { summary.count_since(since).count == distinct.size }
+
+  if summary.smallest_hashes(since) returns hashes {
+    same_sketch(hashes, distinct[..min(distinct.size, summary.size)], summary.size)
+  }
+}
+
+// Looking further back, or seeing more, never lowers a count.
+pub proof fn more_never_counts_less(a: Summary, a_since: Moment, b: Summary, b_since: Moment) {
+  require a.size == b.size, a_since >= a.retained_since, b_since >= b.retained_since
+  require is_within(a, a_since, b, b_since)
+  claim a.count_since(a_since).count <= b.count_since(b_since).count
+
+  if a.smallest_hashes(a_since) returns fewer and b.smallest_hashes(b_since) returns more {
+    estimates.count_grows(fewer, more, a.size)
+  }
+}
+
+// Whatever is added or merged in, a hash that's still held never goes back to an earlier time.
+pub proof fn time_only_moves_forward(before: Summary, after: Summary) {
+  require before.history.is_prefix_of(after.history)
+  claim every earlier in before.sightings() {
+    every later in after.sightings() { earlier.hash != later.hash or earlier.at <= later.at }
+  }
+}
+
+// Two sketches that account for each other's hashes are the same.
+proof fn same_sketch(a: [Hash], b: [Hash], size: Int) {
+  require is_rising(a), is_rising(b), a.size <= size, b.size <= size
+  require every hash in a { accounts_for(b, hash, size) }
+  require every hash in b { accounts_for(a, hash, size) }
+  claim a == b
+
+  prove every i in 0..a.size { i < b.size and b[i] <= a[i] } by { no_higher(b, a, i, size) }
+  prove every i in 0..b.size { i < a.size and a[i] <= b[i] } by { no_higher(a, b, i, size) }
+}
