@@ -9,6 +9,9 @@ pub module
 
 part lemmas/summary
 
+// Hashes, times and sizes can come from another server, so none of them may overflow anything.
+must only panic explicitly
+
 import ./estimates
 import ./hashing { Hasher }
 import ./ranking { covers, is_ordered, is_sketch, rank }
