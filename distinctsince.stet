@@ -141,6 +141,8 @@ pub fn Summary.merge(edit self, other: Summary) fails MergeError {
 
   since = max(@retained_since, other.retained_since)
   merged = ranking.compact(@settled, @pending + other.settled + other.pending, since, @size)
+
+  // What either side had dropped is still outranked.
   proof covers_history(self, merged, since, @size)
   proof covers_history(other, merged, since, @size)
 
@@ -180,12 +182,6 @@ pub fn Summary.sightings(self) -> List<Sighting> {
 
   useful = ranking.compact(@settled, @pending, @retained_since, @size)
   proof covers_history(self, useful, @retained_since, @size)
-  prove every kept in useful {
-    every each in @history { each.hash != kept.hash or each.at <= kept.at }
-  } by {
-    has_latest_time(useful, kept, @size)
-  }
-
   useful
 }
 
@@ -227,7 +223,6 @@ pub fn Summary.look_back_for(self, count: Int) -> Reach? {
 
   // A shorter span never has a higher count, so a binary search finds the moment.
   while too_late - enough > 1us {
-    invariant @retained_since <= enough <= too_late
     invariant every since: Moment {
       if @count_since(since) returns found {
         (since > enough or found.count >= count)

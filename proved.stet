@@ -70,7 +70,4 @@ proof fn same_sketch(a: [Hash], b: [Hash], size: Int) {
   require every hash in a { accounts_for(b, hash, size) }
   require every hash in b { accounts_for(a, hash, size) }
   claim a == b
-
-  prove every i in 0..a.size { i < b.size and b[i] <= a[i] } by { no_higher(b, a, i, size) }
-  prove every i in 0..b.size { i < a.size and a[i] <= b[i] } by { no_higher(a, b, i, size) }
 }

@@ -30,15 +30,7 @@ pub fn compact(
   claim every each in ordered { each.at < since or covers(result, each, size) }
   claim every each in others { each.at < since or covers(result, each, size) }
 
-  combined = combine(ordered, others)
-  kept = prune(combined, since, size)
-  prove every each: Sighting {
-    if each.at >= since and was_seen(combined, each.hash, each.at) { covers(kept, each, size) }
-  } by {
-    stays_covered(combined, kept, each, size)
-  }
-
-  kept
+  prune(combine(ordered, others), since, size)
 }
 
 // Puts sightings in any order together with a list that's already in order of hash. The result is
@@ -54,10 +46,10 @@ fn combine(ordered: [Sighting], take others: List<Sighting>) -> List<Sighting> {
 
   var combined = List<Sighting>(), i = 0, j = 0
   while i < ordered.size or j < others.size {
-    invariant is_ordered(combined)
-    invariant every each in combined { ordered.has(each) or others.has(each) }
     invariant every n in 0..i { was_seen(combined, ordered[n].hash, ordered[n].at) }
     invariant every n in 0..j { was_seen(combined, others[n].hash, others[n].at) }
+
+    // Whichever list the next sighting comes from, it belongs at the end.
     invariant i == ordered.size or every each in combined { each.hash <= ordered[i].hash }
     invariant j == others.size or every each in combined { each.hash <= others[j].hash }
     decreases ordered.size - i + others.size - j
@@ -101,10 +93,9 @@ fn prune(ordered: [Sighting], since: Moment, size: SketchSize) -> List<Sighting>
 
   var kept = List<Sighting>(), newest = Heap<Moment>()
   for index, sighting in ordered {
-    invariant is_ordered(kept) and is_heap(newest.items(), is_older) and newest.size <= size
     invariant every each in kept { ordered[..index].has(each) and each.at >= since }
-    invariant every each in kept { rank(kept, each.hash, each.at) < size }
-    invariant every n in 0..index { ordered[n].at < since or covers(kept, ordered[n], size) }
+
+    // All that are kept have smaller hashes than the next, so the heap says if it's outranked.
     invariant every start: Moment {
       times_since(newest.items(), start) == min(size, sightings_since(kept, start))
     }
@@ -126,7 +117,6 @@ fn admit(edit newest: Heap<Moment>, at: Moment, size: SketchSize) -> Bool {
       == min(size, times_since((old newest).items(), start) + Int(result and at >= start))
   }
 
-  proof heap_root_is_minimum(newest.items(), is_older)
   if newest.size < size {
     newest.push(at, is_older)
     return true

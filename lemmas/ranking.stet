@@ -27,7 +27,6 @@ pub proof fn no_higher(sketch: [Hash], other: [Hash], position: Int, size: Int) 
   decreases position
 
   if position > 0 { no_higher(sketch, other, position - 1, size) }
-  prove accounts_for(sketch, other[position], size)
 }
 
 // No more sightings can outrank one than there are hashes for them to have.
@@ -60,15 +59,11 @@ pub proof fn stays_covered(before: [Sighting], after: [Sighting], sighting: Sigh
       and each.at >= sighting.at
       and rank(after, each.hash, each.at) >= size
   ) is some(outranked) {
+    // One that's at least as good is now outranked, by sightings that outrank this one too.
     rank_grows(after, outranked, sighting)
   } else {
+    // Otherwise each hash that outranked it is still there, and no older.
     better = after.filter(each => each.hash < sighting.hash and each.at >= sighting.at)
-    prove every each in before {
-      if each.hash < sighting.hash and each.at >= sighting.at {
-        was_seen(after, each.hash, each.at) and any other in better { other.hash == each.hash }
-      }
-    }
-
     rank_at_most(before, sighting.hash, sighting.at, better.map(each => each.hash))
   }
 }

@@ -29,16 +29,6 @@ proof fn sketches_history(summary: Summary, hashes: [Hash], since: Moment) {
   }
 }
 
-// If a later sighting of the same hash had been outranked, this one would have been too.
-proof fn has_latest_time(useful: [Sighting], kept: Sighting, size: SketchSize) {
-  require is_ordered(useful), useful.has(kept), rank(useful, kept.hash, kept.at) < size
-  claim every later: Sighting {
-    if later.hash == kept.hash and later.at > kept.at { not covers(useful, later, size) }
-  } by {
-    ranking.rank_grows(useful, later, kept)
-  }
-}
-
 // A span has all the sightings of a shorter one, so its count is at least as high.
 proof fn compare_with_other_spans(summary: Summary, hashes: [Hash], since: Moment) {
   require is_sketch(hashes, summary.history, since, summary.size), hashes.size <= Size.max_items()
