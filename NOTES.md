@@ -15,3 +15,7 @@
 
 ## Other rules
 - A smaller hash that was seen at the very same moment counts as newer, since every span that has one of the two has both.
+- A span has no end. So a sighting whose time is in the future counts in every span until that time has passed, and its hash's time can't be put back.
+- Merging a summary that has forgotten more makes this one forget as much, for good. So a server whose clock runs ahead, and that forgets by it, shortens the spans of those that merge it.
+- A sighting from before the retained span is accepted, and has no effect.
+- An estimate that isn't exact is a whole number, and is never less than the sketch size.
