@@ -282,3 +282,12 @@ test "estimates are unbiased, and miss by about the error that they state" {
   expect 0.83 < (squared_misses / squared_errors).sqrt() < 1.17
   expect within_two >= 180
 }
+
+test "failures say what went wrong" {
+  forgotten = Forgotten { retained_since: second(5) }
+  expect "{forgotten}" == "the summary has forgotten what it saw before 1970-01-01T00:00:05.000Z"
+  expect "{MergeError.different_secret}".contains("different secret")
+  expect "{MergeError.smaller_size}".contains("size is smaller")
+  expect "{DecodeError.different_secret}".contains("different secret")
+  expect "{DecodeError.damaged}".contains("damaged")
+}
