@@ -13,7 +13,7 @@ part lemmas/summary
 must only panic explicitly
 
 import ./estimates
-import ./hashing { Hasher }
+import ./hashing { Hasher, hash_of }
 import ./ranking { covers, is_ordered, is_sketch, rank }
 import ./snapshots { Snapshot }
 
@@ -93,7 +93,7 @@ pub DecodeError is Shown {
 // Makes an empty summary. Summaries that will be merged need the same secret, which should be kept
 // from whoever chooses the items.
 pub fn Summary.new(secret: [u8], size: SketchSize = default_size) -> Summary {
-  claim result.size == size and result.history.is_empty()
+  claim result.size == size and result.has_secret(secret) and result.history.is_empty()
   claim every moment: Moment { result.retained_since <= moment }
 
   Summary { size, hasher: Hasher.new(secret) }
@@ -108,7 +108,13 @@ pub fn Summary.add(edit self, item: [u8], at: Moment) {
 }
 
 // Returns the hash that stands for an item.
-pub fn Summary.hash(self, item: [u8]) -> Hash { @hasher.hash(item) }
+pub fn Summary.hash(self, item: [u8]) -> Hash {
+  claim every secret: List<u8> {
+    if @has_secret(secret) { result == hash_of(secret, item) }
+  }
+
+  @hasher.hash(item)
+}
 
 // Records a hash that `hash` returned. Numbers from elsewhere give sound estimates only if they're
 // spread evenly over all of Hash.
@@ -296,6 +302,8 @@ pub fn Summary.decode(encoded: [u8], secret: [u8]) -> Summary fails DecodeError 
   summary.settle()
   summary
 }
+
+pub spec fn Summary.has_secret(self, secret: [u8]) -> Bool { @hasher.is_keyed_by(secret) }
 
 // Two summaries have the same size and the same secret.
 pub spec fn Summary.has_settings_of(self, other: Summary) -> Bool {

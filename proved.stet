@@ -1,7 +1,8 @@
 // The package's laws about several calls or several summaries. This file is only here for its
 // proofs. A summary's `history` is every sighting that it was given, in the order that they came.
-import ./distinctsince { Hash, Sighting, Summary }
+import ./distinctsince { Hash, MergeError, Sighting, Summary }
 import ./estimates
+import ./hashing { fingerprint_of }
 import ./ranking { accounts_for, is_rising, no_higher, was_seen }
 
 // Each hash that one summary saw in its span, the other saw in its own.
@@ -62,6 +63,14 @@ pub proof fn time_only_moves_forward(before: Summary, after: Summary) {
   claim every earlier in before.sightings() {
     every later in after.sightings() { earlier.hash != later.hash or earlier.at <= later.at }
   }
+}
+
+// Two summaries can be merged just when their whole secrets have the same fingerprint.
+pub fn only_one_secret_merges(secret: [u8], other_secret: [u8]) fails MergeError {
+  claim succeeds == (fingerprint_of(secret) == fingerprint_of(other_secret))
+
+  var summary = Summary.new(secret)
+  summary.merge(Summary.new(other_secret))
 }
 
 // Two sketches that account for each other's hashes are the same.
