@@ -13,7 +13,7 @@ part lemmas/summary
 must only panic explicitly
 
 import ./estimates
-import ./hashing { Hasher, hash_of }
+import ./hashing { Hasher, fingerprint_of, hash_of }
 import ./ranking { covers, is_ordered, is_sketch, rank }
 import ./snapshots { Snapshot }
 
@@ -276,6 +276,13 @@ fn Summary.estimate(self, since: Moment) -> Estimate {
 
 // Returns bytes to save, or to send to another server. They hold neither the secret nor any item.
 pub fn Summary.encode(self) -> List<u8> {
+  claim snapshots.spells(result, Snapshot {
+    fingerprint: @hasher.fingerprint(),
+    size: @size,
+    retained_since: @retained_since,
+    sightings: @sightings(),
+  })
+
   snapshots.encode(Snapshot {
     fingerprint: @hasher.fingerprint(),
     size: @size,
@@ -286,6 +293,21 @@ pub fn Summary.encode(self) -> List<u8> {
 
 // Reads what `encode` wrote, given the secret that the summary was made with.
 pub fn Summary.decode(encoded: [u8], secret: [u8]) -> Summary fails DecodeError {
+  claim if not snapshots.is_intact(encoded) { fails :damaged }
+  claim every sent: Snapshot {
+    if snapshots.spells(encoded, sent) {
+      if sent.fingerprint == fingerprint_of(secret) {
+        succeeds
+          and result.has_secret(secret)
+          and result.size == sent.size
+          and result.retained_since == sent.retained_since
+          and result.history == sent.sightings
+      } else {
+        fails :different_secret
+      }
+    }
+  }
+
   snapshot = snapshots.decode(encoded) else fail :damaged
   hasher = Hasher.new(secret)
   if snapshot.fingerprint != hasher.fingerprint() { fail :different_secret }

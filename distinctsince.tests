@@ -1,4 +1,5 @@
 import codec
+import crc
 import random
 import ./model { SmallHash, SmallSighting, SmallTime, second, seen, widened }
 
@@ -148,12 +149,51 @@ test "a decoded summary has its size, its retained span and its hashes" {
   expect received.sightings() == [seen(sent.hash("ann"), 8)]
 }
 
+fn expect_to_arrive_whole(sent: Summary) {
+  received = Summary.decode(sent.encode(), "secret")
+  expect received.size == sent.size and received.retained_since == sent.retained_since
+  expect received.sightings() == sent.sightings()
+}
+
+test "any summary arrives whole" (sightings: List<Sighting>, size: SketchSize, retained: Moment) {
+  var sent = summary_of(sightings, size)
+  expect_to_arrive_whole(sent)
+  sent.forget_before(retained)
+  expect_to_arrive_whole(sent)
+}
+
+test "times arrive to the microsecond" {
+  at = each(
+    earliest_moment + 1us,
+    second(0) - 1us,
+    second(1_800_000_000) + 999_999us,
+    latest_moment,
+  )
+  var sent = summary_of([Sighting { hash: 1, at: at - 1us }, Sighting { hash: 2, at }])
+  sent.forget_before(at - 1us)
+  received = Summary.decode(sent.encode(), "secret")
+  expect received.retained_since == at - 1us
+  expect received.smallest_hashes(at - 1us) == [1, 2] and received.smallest_hashes(at) == [2]
+}
+
+test "a large summary arrives whole" {
+  // Hashes that rise with time are all useful.
+  sent = summary_of(List.filled_by(70_000, n => seen(n << 40, n)), each(1024, 16_384, 100_000))
+  expect sent.sightings().size == 70_000
+  expect_to_arrive_whole(sent)
+}
+
 const first_release_hex =
   "84bdba17dcfcfaf7fea202ad4214b91a40420f011ac0c62d023fffffffffffffff07031f3ed7904ac7cbfe960831b8ea"
 
 test "bytes that the first release wrote can still be read" {
   encoded = codec.from_hex(first_release_hex) else panic("it's hex")
   expect Summary.decode(encoded, "secret").sightings() == [seen(1, 1), seen(2, 3)]
+}
+
+test "a server on the first release is still sent the bytes that it expects" {
+  encoded = codec.from_hex(first_release_hex) else panic("it's hex")
+  expect Summary.decode(encoded, "secret").encode() == encoded
 }
 
 test "decoding takes the right secret, which isn't in the bytes" {
@@ -173,6 +213,12 @@ test "bytes that are cut short, extended or have a flipped bit are refused" {
       expect Summary.decode(flipped, "secret") fails :damaged
     }
   }
+}
+
+test "a right checksum doesn't get nonsense accepted" {
+  var encoded = copy each("", "not a summary").bytes
+  encoded.put_le32(crc.crc32(0, encoded))
+  expect Summary.decode(encoded, "secret") fails :damaged
 }
 
 test "a sender's sightings may be in any order" (sightings: List<SmallSighting>) {

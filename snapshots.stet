@@ -15,6 +15,8 @@ pub data Snapshot {
 Snapshot is Bytes
 
 pub fn encode(snapshot: Snapshot) -> List<u8> {
+  claim spells(result, snapshot)
+
   var encoded = bytes.encode(snapshot)
   encoded.put_le32(crc.crc32(0, encoded))
   encoded
@@ -22,8 +24,33 @@ pub fn encode(snapshot: Snapshot) -> List<u8> {
 
 // Returns none if the bytes are damaged, or aren't a snapshot.
 pub fn decode(encoded: [u8]) -> Snapshot? {
+  claim every snapshot: Snapshot {
+    if spells(encoded, snapshot) { result == snapshot }
+  }
+
+  claim if not is_intact(encoded) { result is none }
+
   body_size = try Size.of(encoded.size - 4)
   body = encoded[..body_size]
   if encoded.le32(body_size) != crc.crc32(0, body) { return none }
   bytes.try_decode<Snapshot>(body)
+}
+
+// These are the bytes that stand for a snapshot.
+pub spec fn spells(encoded: [u8], snapshot: Snapshot) -> Bool {
+  is_intact(encoded) and bytes.spells(encoded[..encoded.size - 4], snapshot)
+}
+
+// The last four bytes are the checksum of all the others.
+pub spec fn is_intact(encoded: [u8]) -> Bool {
+  body_size = encoded.size - 4
+  body_size >= 0 and little_endian(encoded[body_size..]) == crc.crc32_of(0, encoded[..body_size])
+}
+
+pub proof fn a_changed_byte_shows(encoded: [u8], at: Int, byte: u8) {
+  require is_intact(encoded), 0 <= at < encoded.size, byte != encoded[at]
+  claim not is_intact(encoded.with_item_at(at, byte))
+
+  body_size = encoded.size - 4
+  if at < body_size { crc.crc32_shows_change(0, encoded[..body_size], at, byte) }
 }
