@@ -214,6 +214,10 @@ pub fn Summary.count_since(self, since: Moment) -> Estimate fails Forgotten {
 // at least that. Returns none if even the longest retained span has fewer.
 pub fn Summary.look_back_for(self, count: Int) -> Reach? {
   require count >= 1
+  claim if result is some(reach) {
+    reach.since >= @retained_since and reach.estimate.count >= count
+  }
+
   claim if result is some(reach) { identical(reach.estimate, @count_since(reach.since)) }
 
   // A retained span reaches the count just when it starts no later than the moment that's found.

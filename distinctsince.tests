@@ -272,7 +272,13 @@ test "looking back agrees with trying every moment" (sightings: List<SmallSighti
 }
 
 // A summary of another server, which is as large as the one that it's merged into, or larger.
-data Peer { sightings: List<SmallSighting>, is_settled: Bool, is_larger: Bool }
+data Peer {
+  sightings: List<SmallSighting>,
+  forgets_before: SmallTime?,
+  is_settled: Bool,
+  is_larger: Bool,
+  is_sent: Bool,
+}
 
 type Step = add(SmallHash, SmallTime) | merge(Peer) | forget_before(SmallTime) | settle | send
 
@@ -288,6 +294,12 @@ test "a summary agrees with one that remembers everything" (steps: List<Step>) {
       :merge(peer) => {
         var other = summary_of(widened(peer.sightings), size + Int(peer.is_larger))
         if peer.is_settled { other.settle() }
+        if peer.forgets_before is some(at) {
+          other.forget_before(second(at))
+          retained = max(retained, second(at))
+        }
+
+        if peer.is_sent { other = Summary.decode(other.encode(), "secret") }
         summary.merge(other)
         history.extend(widened(peer.sightings))
       }

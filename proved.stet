@@ -1,9 +1,11 @@
 // The package's laws about several calls or several summaries. This file is only here for its
 // proofs. A summary's `history` is every sighting that it was given, in the order that they came.
+part twins, lemmas/twins
+
 import ./distinctsince { Hash, MergeError, Sighting, Summary }
 import ./estimates
 import ./hashing { fingerprint_of }
-import ./ranking { accounts_for, is_rising, no_higher, was_seen }
+import ./ranking { accounts_for, covers, is_rising, is_sketch, no_higher, was_seen }
 import ./snapshots
 
 // Each hash that one summary saw in its span, the other saw in its own.

@@ -88,3 +88,42 @@ pub proof fn accounts_for_covered(
     rank_at_most(kept, sighting.hash, sighting.at, hashes[..size - 1])
   }
 }
+
+// Two lists of useful sightings that cover each other are the same, here up to some position.
+pub proof fn same_useful(a: [Sighting], b: [Sighting], end: Int, size: Int) {
+  require is_ordered(a), is_ordered(b), 0 <= end <= max(a.size, b.size)
+  require every each in a { rank(a, each.hash, each.at) < size and covers(b, each, size) }
+  require every each in b { rank(b, each.hash, each.at) < size and covers(a, each, size) }
+  claim end <= a.size and end <= b.size and a[..end] == b[..end]
+  decreases end
+
+  if end > 0 {
+    last = end - 1
+    same_useful(a, b, last, size)
+
+    // The next sighting with the smaller hash has the same rank in both, so both have it.
+    if last < a.size and (last == b.size or a[last].hash <= b[last].hash) {
+      rank_in_prefix(a, last, a[last])
+      rank_in_prefix(b, last, a[last])
+      prove was_seen(b, a[last].hash, a[last].at)
+    }
+
+    if last < b.size and (last == a.size or b[last].hash <= a[last].hash) {
+      rank_in_prefix(a, last, b[last])
+      rank_in_prefix(b, last, b[last])
+      prove was_seen(a, b[last].hash, b[last].at)
+    }
+
+    prove last < a.size and last < b.size and a[last] == b[last]
+  }
+}
+
+// Only the part of a list that has smaller hashes can outrank a sighting.
+proof fn rank_in_prefix(ordered: [Sighting], end: Int, sighting: Sighting) {
+  require is_ordered(ordered), 0 <= end <= ordered.size
+  require end == ordered.size or sighting.hash <= ordered[end].hash
+  claim rank(ordered, sighting.hash, sighting.at)
+    == rank(ordered[..end], sighting.hash, sighting.at)
+
+  prove rank(ordered[end..], sighting.hash, sighting.at) == 0
+}

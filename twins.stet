@@ -1,0 +1,95 @@
+part of proved
+
+// Two summaries are twins if they have the same settings, retained span and useful sightings. Twins
+// give the same answers, a decoded summary is the twin of the one that was sent, and every call
+// keeps twins so. Therefore going through bytes, at any point and however often, changes no answer.
+spec fn are_twins(a: Summary, b: Summary) -> Bool {
+  a.has_settings_of(b)
+    and a.retained_since == b.retained_since
+    and can_list(a)
+    and can_list(b)
+    and a.sightings() == b.sightings()
+}
+
+// These two only rule out running out of memory.
+spec fn can_list(summary: Summary) -> Bool { summary.sightings() returns _ }
+
+spec fn can_count(summary: Summary) -> Bool {
+  every since: Moment {
+    since < summary.retained_since or summary.count_since(since) returns _
+  }
+}
+
+pub proof fn arrives_as_a_twin(sent: Summary, secret: [u8]) {
+  require sent.has_secret(secret)
+  claim if Summary.decode(sent.encode(), secret) returns received and can_list(received) {
+    are_twins(received, sent)
+  }
+
+  arrives_whole(sent, secret)
+  if Summary.decode(sent.encode(), secret) returns received and can_list(received) {
+    same_sightings(received, sent)
+  }
+}
+
+pub proof fn twins_count_alike(a: Summary, b: Summary, since: Moment) {
+  require are_twins(a, b), since >= a.retained_since
+  claim a.smallest_hashes(since) == b.smallest_hashes(since)
+  claim identical(a.count_since(since), b.count_since(since))
+
+  if a.smallest_hashes(since) returns of_a and b.smallest_hashes(since) returns of_b {
+    accounts_for_twin(a, b, since, of_a)
+    accounts_for_twin(b, a, since, of_b)
+    same_sketch(of_a, of_b, a.size)
+  }
+}
+
+pub proof fn twins_look_back_alike(a: Summary, b: Summary, count: Int) {
+  require are_twins(a, b), can_count(a), can_count(b), count >= 1
+  claim identical(a.look_back_for(count), b.look_back_for(count))
+
+  if a.look_back_for(count) is some(reach) { twins_count_alike(a, b, reach.since) }
+  if b.look_back_for(count) is some(reach) { twins_count_alike(a, b, reach.since) }
+}
+
+pub fn adding_keeps_twins(edit a: Summary, edit b: Summary, hash: Hash, at: Moment) {
+  proved require are_twins(a, b)
+  claim if can_list(a) and can_list(b) { are_twins(a, b) }
+
+  a.add_hash(hash, at)
+  b.add_hash(hash, at)
+  proof if can_list(a) and can_list(b) {
+    inherits(old a, old b, b)
+    inherits(old b, old a, a)
+    same_sightings(a, b)
+  }
+}
+
+pub fn forgetting_keeps_twins(edit a: Summary, edit b: Summary, moment: Moment) {
+  proved require are_twins(a, b)
+  claim if can_list(a) and can_list(b) { are_twins(a, b) }
+
+  a.forget_before(moment)
+  b.forget_before(moment)
+  proof if can_list(a) and can_list(b) {
+    inherits(old a, old b, b)
+    inherits(old b, old a, a)
+    same_sightings(a, b)
+  }
+}
+
+pub fn merging_keeps_twins(edit a: Summary, edit b: Summary, into_a: Summary, into_b: Summary)
+    fails MergeError {
+  proved require are_twins(a, b), are_twins(into_a, into_b)
+  claim if can_list(a) and can_list(b) { are_twins(a, b) }
+
+  a.merge(into_a)
+  b.merge(into_b)
+  proof if can_list(a) and can_list(b) {
+    inherits(old a, old b, b)
+    inherits(old b, old a, a)
+    inherits(into_a, into_b, b)
+    inherits(into_b, into_a, a)
+    same_sightings(a, b)
+  }
+}
