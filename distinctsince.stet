@@ -49,6 +49,10 @@ pub type Summary {
 }
   claim is_ordered(@settled)
 
+  // Memory holds just what was useful at the last batch, and at most as much again, or 64.
+  claim every each in @settled { rank(@settled, each.hash, each.at) < @size }
+  claim @pending.size <= max(@settled.size, 64)
+
   // Nothing is made up, and nothing that matters is lost.
   claim every each in @settled { @history.has(each) }
   claim every each in @pending { @history.has(each) }
@@ -122,11 +126,11 @@ pub fn Summary.add_hash(edit self, hash: Hash, at: Moment) {
   claim @history == old @history + [Sighting { hash, at }]
   claim @has_settings_of(old self) and @retained_since == old @retained_since
 
-  @pending.push(Sighting { hash, at })
-  @history = proof_only(@history + [Sighting { hash, at }])
-
   // Settling goes through all that's held, so it waits for a batch that's as large.
   if @pending.size >= max(@settled.size, min_batch_size) { @settle() }
+
+  @pending.push(Sighting { hash, at })
+  @history = proof_only(@history + [Sighting { hash, at }])
 }
 
 // Takes in all that another summary has seen. From then on, this one retains only the spans that
@@ -140,6 +144,7 @@ pub fn Summary.merge(edit self, other: Summary) fails MergeError {
 
   claim if succeeds {
     @retained_since == max(old @retained_since, other.retained_since)
+      and every each in @settled { each.at >= @retained_since }
   }
 
   if other.hasher.fingerprint() != @hasher.fingerprint() { fail :different_secret }
@@ -169,6 +174,7 @@ pub fn Summary.forget_before(edit self, moment: Moment) {
 
 fn Summary.settle(edit self) {
   claim identical(self, Summary { ..old self, settled: @settled, pending: [] })
+  claim every each in @settled { each.at >= @retained_since }
 
   @settled = @sightings()
   @pending.clear()
@@ -316,17 +322,14 @@ pub fn Summary.decode(encoded: [u8], secret: [u8]) -> Summary fails DecodeError 
   hasher = Hasher.new(secret)
   if snapshot.fingerprint != hasher.fingerprint() { fail :different_secret }
 
-  // Nothing says that the sender's sightings are in order, so they're settled like new ones.
-  var summary = Summary {
+  // Nothing says that the sender's sightings are in order, so they're compacted like new ones.
+  Summary {
     size: snapshot.size,
     retained_since: snapshot.retained_since,
     hasher,
-    pending: snapshot.sightings,
+    settled: ranking.compact([], snapshot.sightings, snapshot.retained_since, snapshot.size),
     history: proof_only(snapshot.sightings),
   }
-
-  summary.settle()
-  summary
 }
 
 pub spec fn Summary.has_secret(self, secret: [u8]) -> Bool { @hasher.is_keyed_by(secret) }

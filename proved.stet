@@ -68,6 +68,25 @@ pub proof fn time_only_moves_forward(before: Summary, after: Summary) {
   }
 }
 
+// Nothing is kept in vain: each hash is among the smallest for the span that starts at its time.
+pub proof fn every_kept_hash_is_needed(summary: Summary, kept: Sighting) {
+  require summary.sightings().has(kept)
+  claim summary.smallest_hashes(kept.at).has(kept.hash)
+
+  if summary.smallest_hashes(kept.at) returns hashes and not hashes.has(kept.hash) {
+    prove every hash in hashes {
+      covers(summary.sightings(), Sighting { hash, at: kept.at }, summary.size)
+    } by {
+      if summary.history.first_where(each => each.hash == hash and each.at >= kept.at)
+          is some(seen) {
+        ranking.rank_grows(summary.sightings(), seen, Sighting { hash, at: kept.at })
+      }
+    }
+
+    ranking.outranked_by_all(summary.sightings(), kept, hashes)
+  }
+}
+
 // Two summaries can be merged just when their whole secrets have the same fingerprint.
 pub fn only_one_secret_merges(secret: [u8], other_secret: [u8]) fails MergeError {
   claim succeeds == (fingerprint_of(secret) == fingerprint_of(other_secret))

@@ -127,3 +127,20 @@ proof fn rank_in_prefix(ordered: [Sighting], end: Int, sighting: Sighting) {
 
   prove rank(ordered[end..], sighting.hash, sighting.at) == 0
 }
+
+// A sighting is outranked if a full sketch of smaller hashes, that are no older, is covered.
+pub proof fn outranked_by_all(kept: [Sighting], sighting: Sighting, hashes: [Hash]) {
+  require is_rising(hashes)
+  require every hash in hashes {
+    hash < sighting.hash and covers(kept, Sighting { hash, at: sighting.at }, hashes.size)
+  }
+
+  claim rank(kept, sighting.hash, sighting.at) >= hashes.size
+
+  if hashes.first_where(hash => not was_seen(kept, hash, sighting.at)) is some(hash) {
+    rank_grows(kept, Sighting { hash, at: sighting.at }, sighting)
+  } else {
+    better = kept.filter(each => each.hash < sighting.hash and each.at >= sighting.at)
+    pigeonhole(hashes, hash => hash, better.map(each => each.hash))
+  }
+}
