@@ -211,6 +211,9 @@ pub fn Summary.smallest_hashes(self, since: Moment) -> List<Hash> fails Forgotte
 // fewer than `size` of them.
 pub fn Summary.count_since(self, since: Moment) -> Estimate fails Forgotten {
   claim fails == (since < @retained_since)
+  claim if succeeds {
+    identical(result, estimates.estimate(@smallest_hashes(since), @size))
+  }
 
   @check_retained(since)
   @estimate(since)

@@ -346,6 +346,18 @@ test "it still agrees after many batches of late and repeated items" {
   expect_agreement(summary, history, List.filled_by(172, n => second(n - 20)))
 }
 
+test "by default, up to 1,023 items are counted exactly, and more to about 3%" {
+  var summary = Summary.new("secret")
+  for n in 1..=20_000 { summary.add("client {n}", second(-n)) }
+  expect summary.size == 1024
+  expect "{summary.count_since(second(-1023))}" == "exactly 1,023"
+  expect not summary.count_since(second(-1024)).is_exact
+
+  found = summary.count_since(second(-20_000))
+  expect 0.030 < found.standard_error / F64(found.count) < 0.032
+  expect F64(found.count - 20_000).abs() < 3.0 * found.standard_error
+}
+
 test "memory grows with the logarithm of the number of items" {
   var summary = Summary.new("secret", 32)
   for n in 0..20_000 {

@@ -28,6 +28,13 @@ pub fn estimate(smallest: [Hash], size: SketchSize) -> Estimate {
     result.count == smallest.size and result.standard_error == 0.0
   }
 
+  claim if not result.is_exact { follows_estimator(result.count, smallest[size - 1], size) }
+
+  // A guess never passes for a certainty.
+  claim if not result.is_exact {
+    result.standard_error > 0.0 and result.standard_error.is_finite()
+  }
+
   if smallest.size < size {
     return Estimate { count: smallest.size, standard_error: 0.0, is_exact: true }
   }
@@ -42,11 +49,18 @@ pub fn estimate(smallest: [Hash], size: SketchSize) -> Estimate {
 // unbiased count. It's worked out in integers, so that every machine gets the same one.
 fn count_from_largest(largest: Hash, size: SketchSize) -> Int {
   proved require largest >= size - 1
+  claim follows_estimator(result, largest, size)
 
   halves = i128(size - 1) * 2 * possible_hashes / (i128(largest) + 1)
 
   // The formula can give size - 1, but the sketch itself shows that there are more.
   max(Int((halves + 1) / 2), size)
+}
+
+// The count is within a half of (size - 1) * 2^63 / (largest + 1), or is `size` if that's lower.
+spec fn follows_estimator(count: Int, largest: Int, size: Int) -> Bool {
+  excess = count * (largest + 1) - (size - 1) * (1 << 63)
+  count >= size and -2 * excess <= largest + 1 and (2 * excess <= largest + 1 or count == size)
 }
 
 proof fn at_least_position(hashes: [Hash], position: Int) {

@@ -7,6 +7,18 @@ test "three hashes in the lowest 1/1024 of the range stand for 2,048" {
   expect found.standard_error == (2048.0 * 2046.0).sqrt()
 }
 
+test "the error is count * sqrt((1 - (size - 1) / count) / (size - 2)) at any scale" {
+  size = each(3, 256, 1024, 16_384)
+  bits = each(1, 10, 20, 40)
+
+  // The hashes end 1 / 2^bits of the way up their range.
+  found = estimate(List.filled_by(size, n => (1 << (63 - bits)) - size + n), size)
+  expect found.count == (size - 1) << bits
+
+  expected = F64(found.count) * ((1.0 - 0.5.powi(bits)) / F64(size - 2)).sqrt()
+  expect (found.standard_error / expected - 1.0).abs() < 1.0e-12
+}
+
 test "a count is rounded to the nearest item" {
   expect estimate([1, 2, 3 << 59], 3).count == 11  // It's 10.67.
   expect estimate([1, 2, 3 << 60], 3).count == 5   // It's 5.33.
