@@ -46,11 +46,11 @@ After n different items, about `size * (1 + ln(n / size))` hashes are useful. Ea
 
 | Size | Error | Useful hashes | Encoded | `add` | `count_since` | `look_back_for` |
 |-|-|-|-|-|-|-|
-| 256 | 6.3% | 3,120 | 41 KB | 80 ns | 2 µs | 0.3 ms |
-| 1,024 | 3.1% | 11,126 | 149 KB | 90 ns | 6 µs | 1 ms |
-| 16,384 | 0.8% | 132,828 | 1.8 MB | 140 ns | 0.2 ms | 70 ms |
+| 256 | 6.3% | 3,120 | 51 KB | 80 ns | 2 µs | 0.3 ms |
+| 1,024 | 3.1% | 11,126 | 183 KB | 90 ns | 6 µs | 1 ms |
+| 16,384 | 0.8% | 132,828 | 2.2 MB | 140 ns | 0.2 ms | 70 ms |
 
-The time for `add` is an average. Most calls only append, and the one that fills a batch goes through the whole summary.
+The time for `add` is an average. Most calls only append, and the one that finds a batch full goes through the whole summary.
 
 ## What's proved
 These hold after any adds, merges and forgetting, in any order. proved.stet has the laws that compare summaries.

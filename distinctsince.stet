@@ -9,8 +9,9 @@ pub module
 
 part lemmas/summary
 
-// Hashes, times and sizes can come from another server, so none of them may overflow anything.
-must only panic explicitly
+// Hashes, times and sizes can come from another server, so none of them may crash or hang this one.
+must not panic
+must terminate
 
 import ./estimates
 import ./hashing { Hasher, fingerprint_of, hash_of }

@@ -5,7 +5,8 @@ const item_count = 20_000_000
 const query_count = 100
 
 fn main() {
-  start = Moment.epoch()
+  // Times of the present day take more bytes to encode than those near 1970.
+  start = Moment.from_seconds(1_800_000_000)
   end = start + item_count * 100us
   for size in [256, 1024, 16_384] {
     var summary = Summary.new("secret", size), timer = Clock.monotonic()

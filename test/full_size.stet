@@ -1,0 +1,58 @@
+// Runs the README's largest case: 20 million items, split between two servers, one of which sends
+// its summary to the other. Small tests can't show a slip that only a large summary would meet.
+import distinctsince { Summary, default_size }
+
+const item_count = 20_000_000
+
+const secret =
+  "the same on every server, and longer than one block of the hash that it goes through"
+
+// An odd step, so that few times are whole seconds or milliseconds.
+const step = 137us
+
+fn main() {
+  for size in [default_size, 16_384] { check_size(size) }
+}
+
+fn check_size(size: Int) {
+  start = Moment.from_seconds(1_800_000_000)
+  var east = Summary.new(secret, size), west = Summary.new(secret, size)
+  var whole = Summary.new(secret, size)
+  for n in 0..item_count {
+    hash = whole.hash(u64(n).le_bytes())
+    at = start + n * step
+    whole.add_hash(hash, at)
+
+    // A third of the items reach both servers, and east sees those earlier.
+    if n % 3 != 0 { west.add_hash(hash, at) }
+    if n % 3 != 1 {
+      east.add_hash(hash, if n % 3 == 0 { at } else { at - 1h })
+    }
+  }
+
+  encoded = west.encode()
+  east.merge(Summary.decode(encoded, secret))
+  check(east.sightings() == whole.sightings(), "a merge differs from seeing it all, at {size}")
+
+  useful = F64(size) * (1.0 + (F64(item_count) / F64(size)).ln())
+  held = east.sightings().size
+  check((F64(held) / useful - 1.0).abs() < 0.05, "{held} hashes are kept, at {size}")
+
+  // A hash takes at most 9 bytes, and a time of the present day takes 8.
+  check(encoded.size <= 64 + 17 * west.sightings().size, "{encoded.size} bytes are sent, at {size}")
+
+  for truth in [1, size - 1, size, 10 * size, 1_000_000, item_count] {
+    found = east.count_since(start + (item_count - truth) * step)
+    check(found.is_exact == (truth < size), "{found} for {truth}, at {size}")
+    check(F64(found.count - truth).abs() <= 3.0 * found.standard_error, "{found} misses {truth}")
+    check(found.standard_error <= F64(found.count) / F64(size - 2).sqrt(), "{found} is too vague")
+  }
+
+  reach = east.look_back_for(1_000_000) else panic("there are far more")
+  reached = item_count - (reach.since - start) / step
+  check(F64(reached - 1_000_000).abs() <= 3.0 * reach.estimate.standard_error, "reached {reached}")
+}
+
+fn check(holds: Bool, problem: Text) {
+  if not holds { panic("{problem}") }
+}
