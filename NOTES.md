@@ -12,6 +12,9 @@
 5. Looking further back, or seeing more, never lowers a count.
 6. A span that has been partly forgotten is refused, and never undercounted.
 7. A summary holds no hash that enough newer, smaller ones outrank.
+8. Encoding and decoding a summary changes none of its answers, then or later, however large it is.
+9. Every byte of an item and of a secret goes into a hash, and summaries with different secrets don't merge.
+10. Hashes and encoded bytes mean the same in every release, so that servers can be upgraded one at a time.
 
 ## Other rules
 - A smaller hash that was seen at the very same moment counts as newer, since every span that has one of the two has both.

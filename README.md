@@ -53,21 +53,38 @@ After n different items, about `size * (1 + ln(n / size))` hashes are useful. Ea
 The time for `add` is an average. Most calls only append, and the one that finds a batch full goes through the whole summary.
 
 ## What's proved
-These hold after any adds, merges and forgetting, in any order. proved.stet has the laws that compare summaries.
+These hold at every size, after any adds, merges and forgetting, in any order. proved.stet and twins.stet have the laws that compare summaries.
+
+**Counting**
 - For any retained span, the smallest hashes are those of a fresh sketch built on that span alone.
 - A count is marked exact just when the span has fewer distinct hashes than the size, and it's then the number of those hashes.
+- Any other count is `(size - 1) / u`, to the nearest item but at least the size, where the span's smallest hashes reach a fraction u of the way up their range. Its stated error is finite and above zero.
 - Seeing an item again only ever moves its time forward: `sightings` gives each hash the latest time that it was seen.
-- A merged summary gives the answers of one that saw everything, for the spans that it retains. Order and repeats make no difference, and a refused merge changes nothing.
 - Looking further back, or seeing more, never lowers a count.
 - `look_back_for` finds the latest moment that reaches the count, and none only if no retained moment does.
 - A query is refused just when its span starts before `retained_since`.
-- No hash in `sightings` has `size` smaller ones there that are no older.
-- No index or sum goes out of range.
+- An item's hash is the top 63 bits of SipHash-2-4 of the whole item. The key is the first half of the SHA-256 of the whole secret.
+
+**Merging and sending**
+- A merged summary gives the answers of one that saw everything, for the spans that it retains. Order and repeats make no difference, and a refused merge changes nothing.
+- A merge is accepted just when the other summary is no smaller, and its secret has the same 64-bit fingerprint.
+- What `encode` writes, `decode` accepts with the same secret. The result has the same size, retained span and sightings, to the microsecond. It gives the same answers as the original, and still does after any later adds, merges, forgetting or sending.
+- `decode` refuses those bytes if any one of them is changed, or if the secret has another fingerprint. It refuses any bytes whose checksum is wrong.
+
+**Memory and crashes**
+- Each hash in `sightings` is among the smallest for some retained span. None has `size` smaller ones there that are no older.
+- A summary stores just the sightings that were useful at its last batch, and at most as many again, or 64, that wait for the next.
+- No call panics or loops forever, whatever bytes or times it's given, as long as its arguments are in the ranges above.
+
+The proofs are about hashes, so two items that share one count as one. They can't show that different items get different hashes, or different secrets different fingerprints, which is only very likely. They assume that memory doesn't run out, and they rely on the claims of Stet's standard library, for SipHash, SHA-256, CRC-32 and the binary format.
 
 ## What's only tested
-- How close the estimates are, and that the stated error is honest.
-- How items are hashed, and that different secrets are told apart.
-- That a decoded summary answers as the encoded one did, and that damaged bytes are refused. The proofs take a decoded summary to have seen just the sightings in its bytes.
-- That memory stays small.
+- How close the estimates are, the size of the stated error, and that it's honest.
+- That the default size is 1,024.
+- That changing any one byte of an item changes its hash, and that changing any one byte of a secret gets a merge refused.
+- That hashes, fingerprints and encoded bytes stay the same from one release to the next.
+- That bytes which are cut short or extended are refused. Damage to several bytes can get past the checksum, about once in 4 billion times.
+- That the number of useful hashes grows only with the logarithm of the number of items. It can't be proved, since hashes that rise with time are all useful. Then only `forget_before` bounds it.
+- The wording of counts and failures.
 
-The tests also compare the package with a model that remembers every sighting. That `look_back_for` gets a count of at least 1, and that a size or a hash is in its range, is checked at run time.
+The tests also compare the package with a model that remembers every sighting, and test/full_size.stet runs 20 million items through two servers. That `look_back_for` gets a count of at least 1, and that a size or a hash is in its range, is checked at run time. The timings above were measured, and nothing checks them.
