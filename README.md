@@ -74,7 +74,7 @@ These hold at every size, after any adds, merges and forgetting, in any order. p
 **Memory and crashes**
 - Each hash in `sightings` is among the smallest for some retained span. None has `size` smaller ones there that are no older.
 - A summary stores just the sightings that were useful at its last batch, and at most as many again, or 64, that wait for the next.
-- No call panics or loops forever, whatever bytes or times it's given, as long as its arguments are in the ranges above.
+- No call panics or loops forever, whatever bytes or times it's given, as long as a size is at least 3, a hash isn't negative and a count to look back for is at least 1.
 
 The proofs are about hashes, so two items that share one count as one. They can't show that different items get different hashes, or different secrets different fingerprints, which is only very likely. They assume that memory doesn't run out, and they rely on the claims of Stet's standard library, for SipHash, SHA-256, CRC-32 and the binary format.
 

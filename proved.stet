@@ -74,15 +74,6 @@ pub proof fn every_kept_hash_is_needed(summary: Summary, kept: Sighting) {
   claim summary.smallest_hashes(kept.at).has(kept.hash)
 
   if summary.smallest_hashes(kept.at) returns hashes and not hashes.has(kept.hash) {
-    prove every hash in hashes {
-      covers(summary.sightings(), Sighting { hash, at: kept.at }, summary.size)
-    } by {
-      if summary.history.first_where(each => each.hash == hash and each.at >= kept.at)
-          is some(seen) {
-        ranking.rank_grows(summary.sightings(), seen, Sighting { hash, at: kept.at })
-      }
-    }
-
     ranking.outranked_by_all(summary.sightings(), kept, hashes)
   }
 }

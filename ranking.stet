@@ -46,6 +46,7 @@ fn combine(ordered: [Sighting], take others: List<Sighting>) -> List<Sighting> {
 
   var combined = List<Sighting>(), i = 0, j = 0
   while i < ordered.size or j < others.size {
+    // Nothing that's been taken from either list is lost.
     invariant every n in 0..i { was_seen(combined, ordered[n].hash, ordered[n].at) }
     invariant every n in 0..j { was_seen(combined, others[n].hash, others[n].at) }
 

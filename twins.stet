@@ -26,7 +26,6 @@ pub proof fn arrives_as_a_twin(sent: Summary, secret: [u8]) {
     are_twins(received, sent)
   }
 
-  arrives_whole(sent, secret)
   if Summary.decode(sent.encode(), secret) returns received and can_list(received) {
     same_sightings(received, sent)
   }

@@ -111,10 +111,10 @@ pub proof fn same_useful(a: [Sighting], b: [Sighting], end: Int, size: Int) {
     if last < b.size and (last == a.size or b[last].hash <= a[last].hash) {
       rank_in_prefix(a, last, b[last])
       rank_in_prefix(b, last, b[last])
+
+      // This mirrors the case above.
       prove was_seen(a, b[last].hash, b[last].at)
     }
-
-    prove last < a.size and last < b.size and a[last] == b[last]
   }
 }
 
@@ -124,8 +124,6 @@ proof fn rank_in_prefix(ordered: [Sighting], end: Int, sighting: Sighting) {
   require end == ordered.size or sighting.hash <= ordered[end].hash
   claim rank(ordered, sighting.hash, sighting.at)
     == rank(ordered[..end], sighting.hash, sighting.at)
-
-  prove rank(ordered[end..], sighting.hash, sighting.at) == 0
 }
 
 // A sighting is outranked if a full sketch of smaller hashes, that are no older, is covered.
@@ -138,8 +136,10 @@ pub proof fn outranked_by_all(kept: [Sighting], sighting: Sighting, hashes: [Has
   claim rank(kept, sighting.hash, sighting.at) >= hashes.size
 
   if hashes.first_where(hash => not was_seen(kept, hash, sighting.at)) is some(hash) {
+    // One of them was dropped, and what outranks it outranks this sighting too.
     rank_grows(kept, Sighting { hash, at: sighting.at }, sighting)
   } else {
+    // Otherwise they're all kept, and each outranks it.
     better = kept.filter(each => each.hash < sighting.hash and each.at >= sighting.at)
     pigeonhole(hashes, hash => hash, better.map(each => each.hash))
   }
