@@ -42,7 +42,7 @@ The package uses no ports, so you pass it the time. A Summary is a plain value: 
 ## Choosing a size
 A span with fewer distinct hashes than the size is counted exactly. For a larger one, the standard error is at most `count / sqrt(size - 2)`, and the truth is within twice that about 95% of the time. Hashes have 63 bits, so the chance that any two of 1,024 items share one is about 1 in 10^13.
 
-After n different items, about `size * (1 + ln(n / size))` hashes are useful. Each takes 16 bytes, and about as many again may be waiting for the next batch. So a summary stays small even if it never forgets. These figures are from bench/main.stet, for 20 million items on one core:
+After n different items, about `size * (1 + ln(n / size))` hashes are useful. Each takes 16 bytes, about as many again may be waiting for the next batch, and spare room can double both. So allow 64 bytes for each, and more while a batch runs. A summary therefore stays small even if it never forgets. These figures are from bench/main.stet, for 20 million items on one core:
 
 | Size | Error | Useful hashes | Encoded | `add` | `count_since` | `look_back_for` |
 |-|-|-|-|-|-|-|
@@ -85,6 +85,7 @@ The proofs are about hashes, so two items that share one count as one. They can'
 - That hashes, fingerprints and encoded bytes stay the same from one release to the next.
 - That bytes which are cut short or extended are refused. Damage to several bytes can get past the checksum, about once in 4 billion times.
 - That the number of useful hashes grows only with the logarithm of the number of items. It can't be proved, since hashes that rise with time are all useful. Then only `forget_before` bounds it.
+- That each batch gives back the memory that's no longer needed, however large the summary once was. test/memory.stet measures the heap.
 - The wording of counts and failures.
 
 The tests also compare the package with a model that remembers every sighting, and test/full_size.stet runs 20 million items through two servers. That `look_back_for` gets a count of at least 1, and that a size or a hash is in its range, is checked at run time. The timings above were measured, and nothing checks them.

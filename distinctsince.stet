@@ -42,7 +42,8 @@ pub type Summary {
   // The useful sightings as of the last batch, in order of hash.
   settled: List<Sighting> = [],
 
-  // The sightings since then, as they arrived.
+  // The sightings since then, as they arrived. Each batch starts a new list, since `clear` would
+  // keep the room of the largest one.
   pending: List<Sighting> = [],
 
   // Every sighting that was ever added or merged in. Only claims use it, and it takes no memory.
@@ -160,7 +161,7 @@ pub fn Summary.merge(edit self, other: Summary) fails MergeError {
 
   @retained_since = since
   @settled = merged
-  @pending.clear()
+  @pending = []
   @history = proof_only(@history + other.history)
 }
 
@@ -178,7 +179,7 @@ fn Summary.settle(edit self) {
   claim every each in @settled { each.at >= @retained_since }
 
   @settled = @sightings()
-  @pending.clear()
+  @pending = []
 }
 
 // Returns each hash that's still useful, with the time that it was last seen, in order of hash.
