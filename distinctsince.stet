@@ -128,6 +128,10 @@ pub fn Summary.add_hash(edit self, hash: Hash, at: Moment) {
   claim @history == old @history + [Sighting { hash, at }]
   claim @has_settings_of(old self) and @retained_since == old @retained_since
 
+  // An add either joins the waiting batch, or settles it and so lets go of all that's forgotten.
+  claim (@settled == old @settled and @pending.size > old @pending.size)
+    or (@pending.size == 1 and every each in @settled { each.at >= @retained_since })
+
   // Settling goes through all that's held, so it waits for a batch that's as large.
   if @pending.size >= max(@settled.size, min_batch_size) { @settle() }
 
