@@ -70,6 +70,7 @@ These hold at every size, after any adds, merges and forgetting, in any order. p
 - A merge is accepted just when the other summary is no smaller, and its secret has the same 64-bit fingerprint.
 - What `encode` writes, `decode` accepts with the same secret. The result has the same size, retained span and sightings, to the microsecond. It gives the same answers as the original, and still does after any later adds, merges, forgetting or sending.
 - `decode` refuses those bytes if any one of them is changed, or if the secret has another fingerprint. It refuses any bytes whose checksum is wrong.
+- Whoever wrote the bytes, `decode` only accepts them if they read as a summary with that secret's fingerprint. The result has their size and retained span, and counts just their sightings.
 
 **Memory and crashes**
 - Each hash in `sightings` is among the smallest for some retained span. None has `size` smaller ones there that are no older.
@@ -83,7 +84,7 @@ The proofs are about hashes, so two items that share one count as one. They can'
 - That the default size is 1,024.
 - That changing any one byte of an item changes its hash, and that changing any one byte of a secret gets a merge refused.
 - That hashes, fingerprints and encoded bytes stay the same from one release to the next.
-- That bytes which are cut short or extended are refused. Damage to several bytes can get past the checksum, about once in 4 billion times.
+- That bytes which are cut short or extended are refused, even with a right checksum. Other damage to several bytes can get past the checksum, about once in 4 billion times.
 - That the number of useful hashes grows only with the logarithm of the number of items. It can't be proved, since hashes that rise with time are all useful. Then only `forget_before` bounds it.
 - That each batch gives back the memory that's no longer needed, however large the summary once was. test/memory.stet measures the heap.
 - The wording of counts and failures.

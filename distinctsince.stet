@@ -316,15 +316,22 @@ pub fn Summary.decode(encoded: [u8], secret: [u8]) -> Summary fails DecodeError 
   claim every sent: Snapshot {
     if snapshots.spells(encoded, sent) {
       if sent.fingerprint == fingerprint_of(secret) {
-        succeeds
-          and result.has_secret(secret)
-          and result.size == sent.size
-          and result.retained_since == sent.retained_since
-          and result.history == sent.sightings
+        succeeds and result.is_restored_from(sent, secret)
       } else {
         fails :different_secret
       }
     }
+  }
+
+  // Whoever wrote the bytes, a summary is never made up, or taken from one with another secret.
+  claim if succeeds {
+    snapshots.decode(encoded) is some(found)
+      and found.fingerprint == fingerprint_of(secret)
+      and result.is_restored_from(found, secret)
+  }
+
+  claim if succeeds {
+    every each in result.settled + result.pending { each.at >= result.retained_since }
   }
 
   snapshot = snapshots.decode(encoded) else fail :damaged
@@ -339,6 +346,13 @@ pub fn Summary.decode(encoded: [u8], secret: [u8]) -> Summary fails DecodeError 
     settled: ranking.compact([], snapshot.sightings, snapshot.retained_since, snapshot.size),
     history: proof_only(snapshot.sightings),
   }
+}
+
+spec fn Summary.is_restored_from(self, snapshot: Snapshot, secret: [u8]) -> Bool {
+  @has_secret(secret)
+    and @size == snapshot.size
+    and @retained_since == snapshot.retained_since
+    and @history == snapshot.sightings
 }
 
 pub spec fn Summary.has_secret(self, secret: [u8]) -> Bool { @hasher.is_keyed_by(secret) }

@@ -215,10 +215,19 @@ test "bytes that are cut short, extended or have a flipped bit are refused" {
   }
 }
 
+fn with_checksum(body: [u8]) -> List<u8> { concat([body, crc.crc32(0, body).le_bytes()]) }
+
 test "a right checksum doesn't get nonsense accepted" {
-  var encoded = copy each("", "not a summary").bytes
-  encoded.put_le32(crc.crc32(0, encoded))
-  expect Summary.decode(encoded, "secret") fails :damaged
+  expect Summary.decode(with_checksum(each("", "not a summary")), "secret") fails :damaged
+}
+
+test "a right checksum doesn't get part of a summary accepted, or more than one" {
+  encoded = summary_of(List.filled_by(20, n => seen(n << 58, n))).encode()
+  twice = encoded + encoded
+  for size in 0..=twice.size {
+    if size == encoded.size - 4 { continue }
+    expect Summary.decode(with_checksum(twice[..size]), "secret") fails :damaged
+  }
 }
 
 test "a sender's sightings may be in any order" (sightings: List<SmallSighting>) {

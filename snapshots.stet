@@ -30,6 +30,9 @@ pub fn decode(encoded: [u8]) -> Snapshot? {
 
   claim if not is_intact(encoded) { result is none }
 
+  // A right checksum isn't enough. All the bytes before it have to read as the snapshot.
+  claim result is none or result == bytes.try_decode<Snapshot>(encoded[..encoded.size - 4])
+
   body_size = try Size.of(encoded.size - 4)
   body = encoded[..body_size]
   if encoded.le32(body_size) != crc.crc32(0, body) { return none }
