@@ -62,12 +62,12 @@ These hold at every size, after any adds, merges and forgetting, in any order. p
 - Seeing an item again only ever moves its time forward: `sightings` gives each hash the latest time that it was seen.
 - Looking further back, or seeing more, never lowers a count.
 - `look_back_for` finds the latest moment that reaches the count, and none only if no retained moment does.
-- A query is refused just when its span starts before `retained_since`.
+- A query is refused just when its span starts before `retained_since`, and the failure gives that moment.
 - An item's hash is the top 63 bits of SipHash-2-4 of the whole item. The key is the first half of the SHA-256 of the whole secret.
 
 **Merging and sending**
 - A merged summary gives the answers of one that saw everything, for the spans that it retains. Order and repeats make no difference, and a refused merge changes nothing.
-- A merge is accepted just when the other summary is no smaller, and its secret has the same 64-bit fingerprint.
+- A merge is accepted just when the other summary is no smaller, and its secret has the same 64-bit fingerprint. A refusal blames the secret just when the fingerprints differ.
 - What `encode` writes, `decode` accepts with the same secret. The result has the same size, retained span and sightings, to the microsecond. It gives the same answers as the original, and still does after any later adds, merges, forgetting or sending.
 - `decode` refuses those bytes if any one of them is changed, or if the secret has another fingerprint. It refuses any bytes whose checksum is wrong.
 - Whoever wrote the bytes, `decode` only accepts them if they read as a summary with that secret's fingerprint. The result has their size and retained span, and counts just their sightings.

@@ -143,6 +143,7 @@ pub fn Summary.add_hash(edit self, hash: Hash, at: Moment) {
 // both of them did. Merging the same summary again changes nothing, and neither does a failure.
 pub fn Summary.merge(edit self, other: Summary) fails MergeError {
   claim succeeds == (other.hasher.fingerprint() == @hasher.fingerprint() and other.size >= @size)
+  claim (fails :different_secret) == (other.hasher.fingerprint() != @hasher.fingerprint())
   claim if fails { identical(self, old self) }
   claim if succeeds {
     @history == old @history + other.history and @has_settings_of(old self)
@@ -207,6 +208,10 @@ pub fn Summary.sightings(self) -> List<Sighting> {
 // them if there are fewer.
 pub fn Summary.smallest_hashes(self, since: Moment) -> List<Hash> fails Forgotten {
   claim fails == (since < @retained_since)
+  claim if fails {
+    fails Forgotten(reason) and reason.retained_since == @retained_since
+  }
+
   claim if succeeds { is_sketch(result, @history, since, @size) }
 
   @check_retained(since)
@@ -217,6 +222,10 @@ pub fn Summary.smallest_hashes(self, since: Moment) -> List<Hash> fails Forgotte
 // fewer than `size` of them.
 pub fn Summary.count_since(self, since: Moment) -> Estimate fails Forgotten {
   claim fails == (since < @retained_since)
+  claim if fails {
+    fails Forgotten(reason) and reason.retained_since == @retained_since
+  }
+
   claim if succeeds {
     identical(result, estimates.estimate(@smallest_hashes(since), @size))
   }
