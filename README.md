@@ -40,7 +40,7 @@ demo/main.stet does the same with an hour of traffic, where a count reads `about
 The package uses no ports, so you pass it the time. A Summary is a plain value: to use one from several tasks, keep it in a shared type of your own.
 
 ## Choosing a size
-A span with fewer distinct hashes than the size is counted exactly. For a larger one, the standard error is at most `count / sqrt(size - 2)`, and the truth is within twice that about 95% of the time. Hashes have 63 bits, so the chance that any two of 1,024 items share one is about 1 in 10^13.
+A span with fewer distinct hashes than the size is counted exactly. For a larger one, the standard error is at most `count / sqrt(size - 2)`, and the truth is within twice that about 95% of the time. For a span that's just a few items over the size, that can fall to 88%, or to 83% at the smallest sizes, though the miss is then only a few items. Hashes have 63 bits, so the chance that any two of 1,024 items share one is about 1 in 10^13.
 
 After n different items, about `size * (1 + ln(n / size))` hashes are useful. Each takes 16 bytes, about as many again may be waiting for the next batch, and spare room can double both. So allow 64 bytes for each, and more while a batch runs. A summary therefore stays small even if it never forgets. These figures are from bench/main.stet, for 20 million items on one core:
 

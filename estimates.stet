@@ -7,7 +7,8 @@ const possible_hashes: i128 = 1 << 63
 pub data Estimate {
   count: Int,
 
-  // The expected error, in items. The truth is within twice this about 95% of the time.
+  // The expected error, in items. The truth is within twice this about 95% of the time, and less
+  // often when it's just a few items over the sketch size.
   standard_error: F64,
   is_exact: Bool,
 }

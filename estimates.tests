@@ -1,3 +1,5 @@
+import random
+
 expect estimate([], 3) == Estimate { count: 0, standard_error: 0.0, is_exact: true }
 expect estimate([1, 2], 3) == Estimate { count: 2, standard_error: 0.0, is_exact: true }
 
@@ -17,6 +19,20 @@ test "the error is count * sqrt((1 - (size - 1) / count) / (size - 2)) at any sc
 
   expected = F64(found.count) * ((1.0 - 0.5.powi(bits)) / F64(size - 2)).sqrt()
   expect (found.standard_error / expected - 1.0).abs() < 1.0e-12
+}
+
+test "just past the size, the truth is within twice the error at least 83% of the time" {
+  size = each(3, 4, 32)
+  truth = size + each(0..10)
+  var rng = random.new(truth), within_two = 0
+  for _ in 0..1000 {
+    hashes = List.filled_by(truth, _ => Hash(rng.below(Int.max_value()))).sorted()
+    found = estimate(hashes[..size], size)
+    within_two += Int(F64(found.count - truth).abs() <= 2.0 * found.standard_error)
+  }
+
+  // This allows about three standard deviations for this many trials.
+  expect within_two >= 795
 }
 
 test "a count is rounded to the nearest item" {
