@@ -40,14 +40,14 @@ demo/main.stet does the same with an hour of traffic, where a count reads `about
 The package uses no ports, so you pass it the time. A Summary is a plain value: to use one from several tasks, keep it in a shared type of your own.
 
 ## What a caller has to check
-- **Clocks.** A sighting whose time is in the future counts in every span until then, and a merge forgets whatever the other summary had. Neither can be undone. So merge into a new summary for each report, and one server's bad clock won't spoil the others' own.
+- **Clocks.** A sighting whose time is in the future counts in every span until then, and a merge gives up any span that the other summary has forgotten. Neither can be undone. If you merge into a new summary for each report, one server's bad clock can't spoil the summaries that the others keep.
 - **Numbers that an operator types.** A count below 1 for `look_back_for`, or a size below 3, is a panic.
 - **Who sees the counts.** Someone who can add items and watch the count learns which have small hashes, even without the secret. Sending just those again inflates a later count.
 
 ## Choosing a size
 A span with fewer distinct hashes than the size is counted exactly. For a larger one, the standard error is at most `count / sqrt(size - 2)`, and the truth is within twice that about 95% of the time. For a span that's just a few items over the size, that can fall to 88%, or to 83% at the smallest sizes, though the miss is then only a few items. Hashes have 63 bits, so the chance that any two of 1,024 items share one is about 1 in 10^13.
 
-After n different items, about `size * (1 + ln(n / size))` hashes are useful. Each takes 16 bytes, about as many again may be waiting for the next batch, and spare room can double both. So allow 64 bytes for each, and more while a batch runs. A summary therefore stays small even if it never forgets. These figures are from bench/main.stet, for 20 million items on one core:
+After n different items, about `size * (1 + ln(n / size))` hashes are useful, so a summary stays small even if it never forgets. Each takes 16 bytes, about as many again may be waiting for the next batch, and spare room can double both. So allow 64 bytes for each, and more while a batch runs. These figures are from bench/main.stet, for 20 million items on one core:
 
 | Size | Error | Useful hashes | Encoded | `add` | `count_since` | `look_back_for` |
 |-|-|-|-|-|-|-|
