@@ -85,6 +85,19 @@ pub MergeError is Shown {
   }
 }
 
+// The other summary is outside a merge's limits. These aren't cases of MergeError, so that a caller
+// who gives no limits doesn't have to handle them.
+pub type LimitError =
+  | forgot_too_much(Moment)  // The start of its retained span.
+
+pub LimitError is Shown {
+  fn text(self) -> Text {
+    match self {
+      :forgot_too_much(since) => "the other summary has forgotten too much, and starts at {since}"
+    }
+  }
+}
+
 pub type DecodeError = damaged | different_secret
 
 pub DecodeError is Shown {
@@ -154,8 +167,7 @@ pub fn Summary.merge(edit self, other: Summary) fails MergeError {
       and every each in @settled { each.at >= @retained_since }
   }
 
-  if other.hasher.fingerprint() != @hasher.fingerprint() { fail :different_secret }
-  if other.size < @size { fail :smaller_size }
+  @check_compatible(other)
 
   since = max(@retained_since, other.retained_since)
   merged = ranking.compact(@settled, @pending + other.settled + other.pending, since, @size)
@@ -168,6 +180,24 @@ pub fn Summary.merge(edit self, other: Summary) fails MergeError {
   @settled = merged
   @pending = []
   @history = proof_only(@history + other.history)
+}
+
+// Merges as `merge` does, unless that would give up a span that starts at `earliest` or later.
+pub fn Summary.merge_with_limits(edit self, other: Summary, earliest: Moment? = none)
+    fails MergeError | LimitError {
+  // These reasons come before those of the limits.
+  @check_compatible(other)
+
+  if earliest is some(limit) and other.retained_since > max(limit, @retained_since) {
+    fail LimitError.forgot_too_much(other.retained_since)
+  }
+
+  @merge(other)
+}
+
+fn Summary.check_compatible(self, other: Summary) fails MergeError {
+  if other.hasher.fingerprint() != @hasher.fingerprint() { fail :different_secret }
+  if other.size < @size { fail :smaller_size }
 }
 
 // Gives up the spans that start before a moment, for good. It takes constant time, and the memory
