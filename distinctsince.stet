@@ -88,11 +88,13 @@ pub MergeError is Shown {
 // The other summary is outside a merge's limits. These aren't cases of MergeError, so that a caller
 // who gives no limits doesn't have to handle them.
 pub type LimitError =
+  | too_far_ahead(Moment)    // The later of its newest sighting and the start of its retained span.
   | forgot_too_much(Moment)  // The start of its retained span.
 
 pub LimitError is Shown {
   fn text(self) -> Text {
     match self {
+      :too_far_ahead(time) => "the other summary is too far ahead, with a time of {time}"
       :forgot_too_much(since) => "the other summary has forgotten too much, and starts at {since}"
     }
   }
@@ -182,11 +184,22 @@ pub fn Summary.merge(edit self, other: Summary) fails MergeError {
   @history = proof_only(@history + other.history)
 }
 
-// Merges as `merge` does, unless that would give up a span that starts at `earliest` or later.
-pub fn Summary.merge_with_limits(edit self, other: Summary, earliest: Moment? = none)
-    fails MergeError | LimitError {
+// Merges as `merge` does, unless that would bring in a time after `latest`, or give up a span that
+// starts at `earliest` or later. Then it takes nothing from the other summary. The limits are only
+// for this call, and never trim what's taken.
+pub fn Summary.merge_with_limits(
+  edit self,
+  other: Summary,
+  earliest: Moment? = none,
+  latest: Moment? = none,
+) fails MergeError | LimitError {
   // These reasons come before those of the limits.
   @check_compatible(other)
+
+  if latest is some(limit) {
+    time = other.latest_time()
+    if time > limit { fail LimitError.too_far_ahead(time) }
+  }
 
   if earliest is some(limit) and other.retained_since > max(limit, @retained_since) {
     fail LimitError.forgot_too_much(other.retained_since)
@@ -198,6 +211,15 @@ pub fn Summary.merge_with_limits(edit self, other: Summary, earliest: Moment? = 
 fn Summary.check_compatible(self, other: Summary) fails MergeError {
   if other.hasher.fingerprint() != @hasher.fingerprint() { fail :different_secret }
   if other.size < @size { fail :smaller_size }
+}
+
+// Returns the later of the newest sighting and the start of the retained span. A retained sighting
+// is only dropped for others that are no older, so it's enough to look at those that are held.
+fn Summary.latest_time(self) -> Moment {
+  var latest = @retained_since
+  for sighting in @settled { latest = max(latest, sighting.at) }
+  for sighting in @pending { latest = max(latest, sighting.at) }
+  latest
 }
 
 // Gives up the spans that start before a moment, for good. It takes constant time, and the memory

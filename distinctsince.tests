@@ -413,6 +413,8 @@ test "failures say what went wrong" {
   expect "{forgotten}" == "the summary has forgotten what it saw before 1970-01-01T00:00:05.000Z"
   expect "{MergeError.different_secret}".contains("different secret")
   expect "{MergeError.smaller_size}".contains("size is smaller")
+  expect "{LimitError.too_far_ahead(second(5) + 1us)}"
+    == "the other summary is too far ahead, with a time of 1970-01-01T00:00:05.000001Z"
   expect "{LimitError.forgot_too_much(second(5))}"
     == "the other summary has forgotten too much, and starts at 1970-01-01T00:00:05.000Z"
   expect "{DecodeError.different_secret}".contains("different secret")

@@ -1,5 +1,5 @@
 // Merges with limits, as a collector in another package would make them.
-import distinctsince { MergeError, Summary }
+import distinctsince { LimitError, MergeError, Summary }
 
 const midnight = Moment.from_seconds(1_799_280_000)  // The start of 7 January 2027.
 
@@ -17,6 +17,35 @@ fn forgot_before(moment: Moment) -> Summary {
   summary
 }
 
+fn merge_with_both_limits(edit collector: Summary, other: Summary) {
+  collector.merge_with_limits(other, earliest: at(11, 0), latest: at(12, 1))
+}
+
+test "a server that's a year ahead is refused, and the last minute stays exact" {
+  next_year = at(12, 0) + 365 * 24h
+  var collector = Summary.new("secret"), other = Summary.new("secret")
+  for n in 0..10 { collector.add("client {n}", at(11, 59) + 30s) }
+  for n in 0..5000 { other.add("other {n}", next_year) }
+
+  before = collector.encode()
+  expect merge_with_both_limits(edit collector, other) fails :too_far_ahead(next_year)
+  expect "{collector.count_since(at(11, 59))}" == "exactly 10"
+  expect collector.encode() == before
+  expect collector.merge(other) succeeds
+  expect collector.merge_with_limits(other) succeeds
+}
+
+test "a time at the latest limit is accepted, and a microsecond later isn't" {
+  limit = at(12, 1)
+  var collector = Summary.new("secret")
+  expect collector.merge_with_limits(saw("bo", limit + 1us), latest: limit) fails :too_far_ahead(
+    limit + 1us
+  )
+
+  collector.merge_with_limits(saw("bo", limit), latest: limit)
+  expect "{collector.count_since(at(12, 0))}" == "exactly 1"
+}
+
 test "a summary that has forgotten a span that's needed is refused" {
   var collector = saw("ann", at(11, 20))
   expect collector.merge_with_limits(
@@ -27,6 +56,86 @@ test "a summary that has forgotten a span that's needed is refused" {
 
   collector.merge_with_limits(forgot_before(at(11, 0)), earliest: at(11, 0))
   expect collector.retained_since == at(11, 0)
+  expect "{collector.count_since(at(11, 0))}" == "exactly 1"
+}
+
+test "the other may have forgotten as much as the collector has, and no more" {
+  var collector = forgot_before(at(11, 30)), other = forgot_before(at(11, 30))
+  other.add("bo", at(11, 45))
+  merge_with_both_limits(edit collector, other)
+  expect "{collector.count_since(at(11, 30))}" == "exactly 1"
+
+  other.forget_before(at(11, 30) + 1us)
+  expect merge_with_both_limits(edit collector, other) fails :forgot_too_much(at(11, 30) + 1us)
+}
+
+test "a retained span that starts after the latest limit is too far ahead" {
+  var collector = Summary.new("secret"), other = saw("cy", at(13, 0))
+  other.forget_before(at(14, 0))
+  expect collector.merge_with_limits(other, latest: at(12, 1)) fails :too_far_ahead(at(14, 0))
+}
+
+fn outside_both_limits(secret: Str, size: Int) -> Summary {
+  var summary = Summary.new(secret, size)
+  summary.add("cy", at(13, 0))
+  summary.forget_before(at(11, 55))
+  summary
+}
+
+test "of several reasons, the secret comes first, then the size, then being too far ahead" {
+  var collector = Summary.new("secret")
+  expect merge_with_both_limits(
+    edit collector,
+    outside_both_limits("secret", 1024),
+  ) fails :too_far_ahead(at(13, 0))
+  expect merge_with_both_limits(
+    edit collector,
+    outside_both_limits("secret", 256),
+  ) fails :smaller_size
+  expect merge_with_both_limits(
+    edit collector,
+    outside_both_limits("another", 256),
+  ) fails :different_secret
+}
+
+test "the collector's own times aren't checked, and the earliest limit forgets nothing" {
+  var collector = saw("dee", at(13, 0))
+  merge_with_both_limits(edit collector, saw("bo", at(11, 45)))
+  expect "{collector.count_since(at(11, 0))}" == "exactly 2"
+  expect "{collector.count_since(at(10, 0))}" == "exactly 2"
+}
+
+test "the newest sighting is found, though it came first and its hash isn't among the smallest" {
+  var collector = Summary.new("secret", 3), other = Summary.new("secret", 3)
+  other.add_hash(9, at(13, 0))
+  other.add_hash(8, at(12, 30))
+  for hash in [1, 2, 3] { other.add_hash(hash, at(11, 50)) }
+  if each(false, true) { other = Summary.decode(other.encode(), "secret") }
+  expect merge_with_both_limits(edit collector, other) fails :too_far_ahead(at(13, 0))
+}
+
+test "a collector can tell the four reasons apart, and go on with its other servers" {
+  servers = [
+    Summary.new("another"),
+    Summary.new("secret", 256),
+    saw("cy", at(13, 0)),
+    forgot_before(at(11, 55)),
+    saw("bo", at(11, 45)),
+  ]
+
+  var collector = Summary.new("secret"), reasons = List<Text>()
+  for server in servers {
+    merge_with_both_limits(edit collector, server) catch reason {
+      reasons.push(match reason {
+        MergeError(:different_secret) => "secret"
+        MergeError(:smaller_size) => "size"
+        LimitError(:too_far_ahead(time)) => "{(time - at(12, 0)) / 1m} min ahead"
+        LimitError(:forgot_too_much(since)) => "{(at(12, 0) - since) / 1m} min retained"
+      })
+    }
+  }
+
+  expect reasons == ["secret", "size", "60 min ahead", "5 min retained"]
   expect "{collector.count_since(at(11, 0))}" == "exactly 1"
 }
 
