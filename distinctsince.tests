@@ -1,7 +1,7 @@
 import codec
 import crc
 import random
-import ./model { SmallHash, SmallSighting, SmallTime, second, seen, widened }
+import ./model { Limits, SmallHash, SmallSighting, SmallTime, second, seen, widened }
 
 fn summary_of(sightings: [Sighting], size: SketchSize = 3) -> Summary {
   var summary = Summary.new("secret", size)
@@ -289,7 +289,22 @@ data Peer {
   is_sent: Bool,
 }
 
-type Step = add(SmallHash, SmallTime) | merge(Peer) | forget_before(SmallTime) | settle | send
+fn Peer.retained_since(self) -> Moment { @forgets_before.map(second) else earliest_moment }
+
+fn Peer.summary(self, size: SketchSize) -> Summary {
+  var summary = summary_of(widened(@sightings), size + Int(@is_larger))
+  if @is_settled { summary.settle() }
+  if @forgets_before is some(at) { summary.forget_before(second(at)) }
+  if @is_sent { Summary.decode(summary.encode(), "secret") } else { summary }
+}
+
+type Step =
+  | add(SmallHash, SmallTime)
+  | merge(Peer)
+  | merge_with_limits(Peer, Limits)
+  | forget_before(SmallTime)
+  | settle
+  | send
 
 test "a summary agrees with one that remembers everything" (steps: List<Step>) {
   size = each(3, 5)
@@ -301,16 +316,17 @@ test "a summary agrees with one that remembers everything" (steps: List<Step>) {
         history.push(seen(hash, at))
       }
       :merge(peer) => {
-        var other = summary_of(widened(peer.sightings), size + Int(peer.is_larger))
-        if peer.is_settled { other.settle() }
-        if peer.forgets_before is some(at) {
-          other.forget_before(second(at))
-          retained = max(retained, second(at))
-        }
-
-        if peer.is_sent { other = Summary.decode(other.encode(), "secret") }
-        summary.merge(other)
+        summary.merge(peer.summary(size))
+        retained = max(retained, peer.retained_since())
         history.extend(widened(peer.sightings))
+      }
+      :merge_with_limits(peer, limits) => {
+        refusal = model.refusal(limits, retained, peer.retained_since(), widened(peer.sightings))
+        expect_merge_with_limits(edit summary, peer.summary(size), limits, refusal)
+        if refusal is none {
+          retained = max(retained, peer.retained_since())
+          history.extend(widened(peer.sightings))
+        }
       }
       :forget_before(at) => {
         summary.forget_before(second(at))
@@ -324,6 +340,27 @@ test "a summary agrees with one that remembers everything" (steps: List<Step>) {
     expect summary.retained_since == retained
     expect_agreement(summary, history, List.filled_by(9, second))
   }
+}
+
+// The merge is refused for this reason and changes nothing, or else does what a plain one would.
+fn expect_merge_with_limits(
+  edit summary: Summary,
+  other: Summary,
+  limits: Limits,
+  refusal: LimitError?,
+) {
+  earliest = limits.earliest.map(second)
+  latest = limits.latest.map(second)
+  var expected = copy summary
+  if refusal is some(reason) {
+    expect summary.merge_with_limits(other, earliest, latest) fails LimitError(given)
+      and given == reason
+  } else {
+    expect summary.merge_with_limits(other, earliest, latest) succeeds
+    expected.merge(other)
+  }
+
+  expect summary.encode() == expected.encode()
 }
 
 fn expect_agreement(summary: Summary, history: [Sighting], moments: [Moment]) {

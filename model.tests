@@ -1,4 +1,5 @@
 // A slow, plain version of the spec, which remembers every sighting.
+import ./distinctsince { LimitError }
 import ./ranking { Hash, Sighting }
 
 pub fn second(n: Int) -> Moment { Moment.from_seconds(n) }
@@ -32,4 +33,22 @@ pub fn useful(history: [Sighting], size: Size) -> List<Sighting> {
   var hashes = Set<Hash>()
   for each in history { hashes.extend(fresh_sketch(history, each.at, size)) }
   hashes.keys().sorted().map(hash => Sighting { hash, at: last_seen[hash] })
+}
+
+pub data Limits { earliest: SmallTime?, latest: SmallTime? }
+
+// Why a merge with these limits is refused, given all that the other summary ever saw.
+pub fn refusal(
+  limits: Limits,
+  own_start: Moment,
+  other_start: Moment,
+  other_history: [Sighting],
+) -> LimitError? {
+  times = other_history.map(each => each.at) + [other_start]
+  ahead = times.filter(time => limits.latest is some(latest) and time > second(latest))
+  if ahead.max() is some(time) { return :too_far_ahead(time) }
+
+  needed = second(try limits.earliest)
+  if other_start > needed and other_start > own_start { return :forgot_too_much(other_start) }
+  none
 }
