@@ -193,7 +193,33 @@ pub fn Summary.merge_with_limits(
   earliest: Moment? = none,
   latest: Moment? = none,
 ) fails MergeError | LimitError {
-  // These reasons come before those of the limits.
+  spec has_other_secret = other.hasher.fingerprint() != (old @hasher).fingerprint()
+  spec is_compatible = not has_other_secret and other.size >= old @size
+  spec is_ahead = latest is some(limit) and other.has_time_after(limit)
+  spec has_forgotten = earliest is some(limit)
+    and other.retained_since > limit
+    and other.retained_since > old @retained_since
+
+  // It's refused just when there's a reason, and gives the first one, with its time.
+  claim succeeds == (is_compatible and not is_ahead and not has_forgotten)
+  claim if has_other_secret {
+    fails :different_secret
+  } else if not is_compatible {
+    fails :smaller_size
+  } else if is_ahead {
+    fails :too_far_ahead(time) and other.is_latest_time(time)
+  } else if has_forgotten {
+    fails :forgot_too_much(since) and since == other.retained_since
+  }
+
+  claim if fails { identical(self, old self) }
+  claim if succeeds {
+    @history == old @history + other.history
+      and @has_settings_of(old self)
+      and @retained_since == max(old @retained_since, other.retained_since)
+  }
+
+  // `merge` checks this too, but these reasons come before those of the limits.
   @check_compatible(other)
 
   if latest is some(limit) {
@@ -216,9 +242,11 @@ fn Summary.check_compatible(self, other: Summary) fails MergeError {
 // Returns the later of the newest sighting and the start of the retained span. A retained sighting
 // is only dropped for others that are no older, so it's enough to look at those that are held.
 fn Summary.latest_time(self) -> Moment {
+  claim @is_latest_time(result)
+
   var latest = @retained_since
-  for sighting in @settled { latest = max(latest, sighting.at) }
-  for sighting in @pending { latest = max(latest, sighting.at) }
+  if @settled.max_by(each => each.at) is some(newest) { latest = max(latest, newest.at) }
+  if @pending.max_by(each => each.at) is some(newest) { latest = max(latest, newest.at) }
   latest
 }
 
@@ -414,6 +442,16 @@ spec fn Summary.is_restored_from(self, snapshot: Snapshot, secret: [u8]) -> Bool
     and @size == snapshot.size
     and @retained_since == snapshot.retained_since
     and @history == snapshot.sightings
+}
+
+// It was given a sighting after this moment, or its retained span starts after it.
+pub spec fn Summary.has_time_after(self, moment: Moment) -> Bool {
+  @retained_since > moment or any each in @history { each.at > moment }
+}
+
+pub spec fn Summary.is_latest_time(self, moment: Moment) -> Bool {
+  not @has_time_after(moment)
+    and (@retained_since == moment or any each in @history { each.at == moment })
 }
 
 pub spec fn Summary.has_secret(self, secret: [u8]) -> Bool { @hasher.is_keyed_by(secret) }
