@@ -92,3 +92,41 @@ pub fn merging_keeps_twins(edit a: Summary, edit b: Summary, into_a: Summary, in
     same_sightings(a, b)
   }
 }
+
+// Returns whether the limits refused both merges for the same reason and time, or neither.
+pub fn limits_keep_twins(
+  edit a: Summary,
+  edit b: Summary,
+  into_a: Summary,
+  into_b: Summary,
+  earliest: Moment?,
+  latest: Moment?,
+) -> Bool fails MergeError {
+  proved require are_twins(a, b), are_twins(into_a, into_b)
+  claim if succeeds { result }
+  claim if can_list(a) and can_list(b) { are_twins(a, b) }
+
+  proof reaches_as_late(into_a, into_b)
+  proof reaches_as_late(into_b, into_a)
+  of_a = refusal_by_limits(edit a, into_a, earliest, latest)
+  of_b = refusal_by_limits(edit b, into_b, earliest, latest)
+  proof if of_a is none and can_list(a) and can_list(b) {
+    inherits(old a, old b, b)
+    inherits(old b, old a, a)
+    inherits(into_a, into_b, b)
+    inherits(into_b, into_a, a)
+    same_sightings(a, b)
+  }
+
+  of_a == of_b
+}
+
+fn refusal_by_limits(
+  edit summary: Summary,
+  other: Summary,
+  earliest: Moment?,
+  latest: Moment?,
+) -> LimitError? fails MergeError {
+  summary.merge_with_limits(other, earliest, latest) catch LimitError(reason) { return reason }
+  none
+}

@@ -44,3 +44,11 @@ proof fn accounts_for_twin(a: Summary, b: Summary, since: Moment, hashes: [Hash]
     ranking.accounts_for_covered(hashes, a.sightings(), each, a.size)
   }
 }
+
+// For each retained sighting of one twin, the other saw one that's no older.
+proof fn reaches_as_late(a: Summary, b: Summary) {
+  require are_twins(a, b)
+  claim every each in a.history {
+    each.at < a.retained_since or any other in b.history { other.at >= each.at }
+  }
+}
