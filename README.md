@@ -16,7 +16,12 @@ fn main() {
   here.add("ann", now - 40m)
   here.add("bo", now - 5m)
   there.add("bo", now - 10s)
-  here.merge(Summary.decode(there.encode(), secret.expose()))
+
+  // Without limits, one server whose clock is wrong could spoil this summary for good.
+  received = Summary.decode(there.encode(), secret.expose())
+  here.merge_with_limits(received, earliest: now - 1h, latest: now + 1m) catch reason {
+    Log.line("left a server out: {reason}")
+  }
 
   Console.print("{here.count_since(now - 1m)}")  // exactly 1
   Console.print("{here.count_since(now - 1h)}")  // exactly 2
@@ -24,7 +29,7 @@ fn main() {
 }
 ```
 
-demo/main.stet does the same with an hour of traffic, where a count reads `about 10,386 ± 308`.
+demo/main.stet does the same with an hour of traffic, where a count reads `about 10,386 ± 308`, and a server whose clock is a day ahead is turned away.
 
 | Call | What it does |
 |-|-|
@@ -34,13 +39,27 @@ demo/main.stet does the same with an hour of traffic, where a count reads `about
 | `look_back_for(count)` | Returns the latest moment, `since`, whose count is at least this, and its `estimate`. It's none if no retained span has that many. The count has to be at least 1. |
 | `forget_before(moment)` | Gives up older sightings. From then on, asking about a span that starts before `retained_since` fails with `Forgotten`. |
 | `merge(other)` | Takes in another summary, and retains the spans that both did. It fails if the other has a different secret or a smaller size. |
+| `merge_with_limits(other, earliest = none, latest = none)` | Does the same, but also fails if the other is outside either limit. See below. |
 | `encode()`, `Summary.decode(bytes, secret)` | Write and read the bytes to send or save. Decoding fails if they're damaged or the secret is wrong. They aren't signed, so only take them from servers that you trust. |
 | `smallest_hashes(moment)`, `sightings()` | Show a span's sketch, and all the hashes that are still useful. |
 
 The package uses no ports, so you pass it the time. A Summary is a plain value: to use one from several tasks, keep it in a shared type of your own.
 
+## Refusing a server whose clock is wrong
+A sighting whose time is in the future counts in every span until then, and a merge gives up any span that the other summary has forgotten. Neither can be undone. So give `merge_with_limits` the `earliest` moment that you still need, the `latest` that you believe, or both. It fails with the first of these reasons that applies, and each prints as a sentence:
+
+| Type | Case | The other summary |
+|-|-|-|
+| `MergeError` | `:different_secret` | Has a different secret. |
+| `MergeError` | `:smaller_size` | Has a smaller size. |
+| `LimitError` | `:too_far_ahead(time)` | Has its newest sighting, or the start of its retained span, after `latest`. `time` is the later of the two. |
+| `LimitError` | `:forgot_too_much(since)` | Has a retained span that starts at `since`, which is after both `earliest` and your own `retained_since`. |
+
+The whole summary is taken or refused, and no time is altered. The limits hold for that one call, and `earliest` makes nothing be forgotten. Have your servers retain a little more than you need, since one that forgot even a microsecond past `earliest` can be refused.
+
+The limits don't notice a clock that's slow, or one that's wrong by less than they allow. Nor do they check the times that you add yourself, or that your summary already has.
+
 ## What a caller has to check
-- **Clocks.** A sighting whose time is in the future counts in every span until then, and a merge gives up any span that the other summary has forgotten. Neither can be undone. If you merge into a new summary for each report, one server's bad clock can't spoil the summaries that the others keep.
 - **Numbers that an operator types.** A count below 1 for `look_back_for`, or a size below 3, is a panic.
 - **Who sees the counts.** Someone who can add items and watch the count learns which have small hashes, even without the secret. Sending just those again inflates a later count.
 
@@ -57,6 +76,8 @@ After n different items, about `size * (1 + ln(n / size))` hashes are useful, so
 
 The time for `add` is an average. Most calls only append, and the one that finds a batch full goes through the whole summary.
 
+Memory is freed a batch at a time. So an idle summary may keep it until its next batch or merge, even if it has forgotten everything.
+
 ## What's proved
 These hold at every size, after any adds, merges and forgetting, in any order. proved.stet and twins.stet have the laws that compare summaries.
 
@@ -72,8 +93,11 @@ These hold at every size, after any adds, merges and forgetting, in any order. p
 
 **Merging and sending**
 - A merged summary gives the answers of one that saw everything, for the spans that it retains. Order and repeats make no difference, and a refused merge changes nothing.
-- A merge is accepted just when the other summary is no smaller, and its secret has the same 64-bit fingerprint. A refusal blames the secret just when the fingerprints differ.
-- What `encode` writes, `decode` accepts with the same secret. The result has the same size, retained span and sightings, to the microsecond. It gives the same answers as the original, and still does after any later adds, merges, forgetting or sending.
+- A merge without limits is accepted just when the other summary is no smaller, and its secret has the same 64-bit fingerprint. A refusal blames the secret just when the fingerprints differ.
+- A merge with limits is refused just when one of the four reasons above applies to the other summary, counting every sighting that it was ever given. It then gives the first reason, with its time, and changes nothing. Otherwise it gives just what a merge without limits would.
+- A merge brings in no sighting after its `latest`, and doesn't move `retained_since` past that.
+- Each span that could be counted before a merge, and that starts at its `earliest` or later, can still be counted.
+- What `encode` writes, `decode` accepts with the same secret. The result has the same size, retained span and sightings, to the microsecond. It gives the same answers as the original, and still does after any later adds, merges, forgetting or sending. Limits refuse it just when they refuse the original, with the same reason and time.
 - `decode` refuses those bytes if any one of them is changed, or if the secret has another fingerprint. It refuses any bytes whose checksum is wrong.
 - Whoever wrote the bytes, `decode` only accepts them if they read as a summary with that secret's fingerprint. The result has their size and retained span, and counts just their sightings.
 

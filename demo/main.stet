@@ -1,5 +1,5 @@
-// Two servers each summarize an hour of requests. One sends its summary to the other, and an
-// operator then asks about spans that nobody chose beforehand.
+// Two servers each summarize an hour of requests. One sends its summary to the other, which refuses
+// a third whose clock is wrong. An operator then asks about spans that nobody chose beforehand.
 import distinctsince { Summary }
 import random
 
@@ -19,9 +19,18 @@ fn main() {
     last_seen[client] = at
   }
 
-  message = west.encode()
-  Console.print("West sends {message.size.with_commas()} bytes.")
-  east.merge(Summary.decode(message, secret))
+  // North's clock is a day ahead, so its clients would count in every span until tomorrow.
+  var north = Summary.new(secret)
+  for n in 0..500 { north.add("visitor {n}", now + 24h) }
+
+  for (server, message) in [("North", north.encode()), ("West", west.encode())] {
+    Console.print("{server} sends {message.size.with_commas()} bytes.")
+    other = Summary.decode(message, secret)
+    east.merge_with_limits(other, earliest: now - 1h, latest: now + 1m) catch reason {
+      Console.print("{server} is left out: {reason}.")
+    }
+  }
+
   east.forget_before(now - 1h)
 
   for minutes in [1, 5, 20, 60] {

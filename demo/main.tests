@@ -4,7 +4,11 @@ test "the merged summary answers the operator's questions" {
   var stdout = FakeStdout.new()
   code = with Console = edit stdout, Log = FakeLog.new() { main() }
   expect code == 0
+
+  now = Clock.now.calls[0].result else panic("the demo reads the clock")
   expect stdout.out.utf8_lossy() == """
+    North sends 8,537 bytes.
+    North is left out: the other summary is too far ahead, with a time of {now + 24h}.
     West sends 63,134 bytes.
     Last 1 min: exactly 598 (really 598)
     Last 5 min: about 2,928 ± 74 (really 2,898)
