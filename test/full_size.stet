@@ -1,6 +1,6 @@
 // Runs the README's largest case: 20 million items, split between two servers, one of which sends
 // its summary to the other. Small tests can't show a slip that only a large summary would meet.
-import distinctsince { Summary, default_size }
+import distinctsince { LimitError, Summary, default_size }
 
 const item_count = 20_000_000
 
@@ -31,7 +31,9 @@ fn check_size(size: Int) {
   }
 
   encoded = west.encode()
-  east.merge(Summary.decode(encoded, secret))
+  received = Summary.decode(encoded, secret)
+  check_limits(east, received, whole, start)
+  east.merge(received)
   check(east.sightings() == whole.sightings(), "a merge differs from seeing it all, at {size}")
 
   useful = F64(size) * (1.0 + (F64(item_count) / F64(size)).ln())
@@ -51,6 +53,22 @@ fn check_size(size: Int) {
   reach = east.look_back_for(1_000_000) else panic("there are far more")
   reached = item_count - (reach.since - start) / step
   check(F64(reached - 1_000_000).abs() <= 3.0 * reach.estimate.standard_error, "reached {reached}")
+}
+
+// West saw the very last item, so a microsecond in the latest limit decides its merge.
+fn check_limits(take east: Summary, west: Summary, whole: Summary, start: Moment) {
+  last = start + (item_count - 1) * step
+  before = east.encode()
+  var refusal: LimitError? = none
+  east.merge_with_limits(west, earliest: start, latest: last - 1us) catch LimitError(reason) {
+    refusal = reason
+  }
+
+  check(refusal == :too_far_ahead(last), "the last item isn't refused, at {east.size}")
+  check(east.encode() == before, "a refused merge changes the summary, at {east.size}")
+
+  east.merge_with_limits(west, earliest: start, latest: last)
+  check(east.encode() == whole.encode(), "limits change an accepted merge, at {east.size}")
 }
 
 fn check(holds: Bool, problem: Text) {
