@@ -1,14 +1,14 @@
 # Notes
 
 ## Open questions
-None.
+- Against an empty span, should the other's own part have a wider error than its count does? Two rules clash there for a span that's just a few items over the size. The part is to have its count's error, which then covers the truth as little as 88% of the time, but a part's error is to cover it 90% of the time. For now it has its count's error, as that rule is the more specific, and counts may not change.
 
 ## Rules that must always hold
 1. For any retained span, the smallest hashes are those of a fresh sketch built on that span alone.
 2. A span with fewer distinct hashes than the sketch size is counted exactly.
 3. Seeing an item again only ever moves its time forward.
 4. Merging summaries gives the answers of one summary that saw everything, so nobody is counted twice.
-5. Looking further back, or seeing more, never lowers a count.
+5. Looking further back, or seeing more, never lowers a span's count. It may lower a part of a comparison.
 6. A span that has been partly forgotten is refused, and never undercounted.
 7. A summary lists no hash that enough newer, smaller ones outrank. Each batch frees the memory of those, and of forgotten ones.
 8. Encoding and decoding a summary changes none of its answers, then or later, however large it is.
@@ -17,11 +17,16 @@ None.
 11. A merge with limits either is refused, for the true reason, and changes nothing, or gives just what a merge without limits would.
 12. An accepted merge brings in no time after its latest limit.
 13. After an accepted merge, each span that could be counted before, and that starts at its earliest limit or later, can still be counted.
+14. The parts of a comparison are never negative, and add up to each span's count at the smaller of the two sizes. A part that's marked exact is right.
+15. A comparison gives what fresh summaries of just its two spans would, whatever was merged, sent, or seen or forgotten before them. It changes neither summary.
+16. A comparison is refused just when a reason applies, and gives the first.
+17. Swapping the spans of a comparison swaps their own parts, errors included, and changes nothing else.
+18. Spans with no hash in common have a shared part of 0, and a span whose hashes are all in the other has an own part of 0.
 
 ## Other rules
 - A smaller hash that was seen at the very same moment counts as newer, since every span that has one of the two has both.
 - A sighting from before the retained span is accepted, and has no effect.
-- An estimate that isn't exact is a whole number, and is never less than the sketch size.
+- A span's count that isn't exact is a whole number, and is never less than the sketch size. A part of a comparison may be less.
 - A summary retains everything until its caller forgets, or merges a summary that has.
 - Memory is freed a batch at a time, so an idle summary may keep it.
 - Looking back for a count below 1 is the caller's mistake, and panics.
@@ -29,3 +34,7 @@ None.
 - A merge is refused as having forgotten too much if the other's retained span starts after both the earliest limit and the start of the receiver's. The failure gives the other's start.
 - Of several reasons to refuse a merge, the first of these is given: a different secret, a smaller size, too far ahead, forgotten too much.
 - A merge's limits hold for that one call. Each is checked by itself, so the earliest may be after the latest.
+- Of several reasons to refuse a comparison, the first of these is given: a different secret, the first span forgotten, the second span forgotten, too uneven.
+- Spans are too uneven if neither is empty, one has at least the size in hashes, and every hash of the other is above the largest of that one's smallest hashes.
+- All three parts are exact if each span has fewer hashes than the size. Otherwise only an empty span's two parts are, and the other's own part is then its count, with that count's error.
+- A part that isn't exact has an error of at least 1, even if it reads 0. At the default size, the truth is within twice that at least 90% of the time, apart from the open question.
