@@ -15,9 +15,11 @@ must terminate
 
 import ./estimates
 import ./hashing { Hasher, fingerprint_of, hash_of }
+import ./overlaps
 import ./ranking { covers, is_ordered, is_sketch, rank }
 import ./snapshots { Snapshot }
 
+pub type Comparison = overlaps.Comparison
 pub type Estimate = estimates.Estimate
 pub type Hash = ranking.Hash
 pub type Sighting = ranking.Sighting
@@ -96,6 +98,24 @@ pub LimitError is Shown {
     match self {
       :too_far_ahead(time) => "the other summary is too far ahead, with a time of {time}"
       :forgot_too_much(since) => "the other summary has forgotten too much, and starts at {since}"
+    }
+  }
+}
+
+// Why two spans can't be compared. A Moment is the start of that summary's retained span.
+pub type CompareError =
+  | different_secret
+  | first_forgotten(Moment)
+  | second_forgotten(Moment)
+  | too_uneven
+
+pub CompareError is Shown {
+  fn text(self) -> Text {
+    match self {
+      :different_secret => "the two summaries were made with different secrets"
+      :first_forgotten(since) => "the first summary has forgotten what it saw before {since}"
+      :second_forgotten(since) => "the second summary has forgotten what it saw before {since}"
+      :too_uneven => "the spans are too uneven to tell what they share"
     }
   }
 }
@@ -295,7 +315,7 @@ pub fn Summary.smallest_hashes(self, since: Moment) -> List<Hash> fails Forgotte
   claim if succeeds { is_sketch(result, @history, since, @size) }
 
   @check_retained(since)
-  @sketch(since)
+  @sketch(since, @size)
 }
 
 // Counts the different items that were seen at `since` or later. The count is exact if there are
@@ -353,16 +373,30 @@ pub fn Summary.look_back_for(self, count: Int) -> Reach? {
   Reach { since: enough, estimate: @estimate(enough) }
 }
 
+// Counts the items that two spans share, and those that only one of them has. The first span is
+// this summary's, from `since` on, and the second is the other's, which may be the same summary.
+// Both are taken at the smaller of their sizes.
+pub fn Summary.compare_spans(self, since: Moment, other: Summary, other_since: Moment) -> Comparison
+    fails CompareError {
+  if not @hasher.has_key_of(other.hasher) { fail :different_secret }
+  if since < @retained_since { fail :first_forgotten(@retained_since) }
+  if other_since < other.retained_since { fail :second_forgotten(other.retained_since) }
+
+  size = min(@size, other.size)
+  overlaps.compare(@sketch(since, size), other.sketch(other_since, size), size)
+    else fail :too_uneven
+}
+
 fn Summary.check_retained(self, since: Moment) fails Forgotten {
   if since < @retained_since { fail Forgotten { retained_since: @retained_since } }
 }
 
-fn Summary.sketch(self, since: Moment) -> List<Hash> {
-  proved require since >= @retained_since
-  claim is_sketch(result, @history, since, @size)
+fn Summary.sketch(self, since: Moment, size: SketchSize) -> List<Hash> {
+  proved require since >= @retained_since, size <= @size
+  claim is_sketch(result, @history, since, size)
 
-  hashes = ranking.smallest_since(@settled, @pending, since, @size)
-  proof sketches_history(self, hashes, since)
+  hashes = ranking.smallest_since(@settled, @pending, since, size)
+  proof sketches_history(self, hashes, since, size)
   hashes
 }
 
@@ -377,7 +411,7 @@ fn Summary.estimate(self, since: Moment) -> Estimate {
     }
   }
 
-  hashes = @sketch(since)
+  hashes = @sketch(since, @size)
   proof compare_with_other_spans(self, hashes, since)
   estimates.estimate(hashes, @size)
 }

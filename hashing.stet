@@ -22,6 +22,9 @@ pub fn Hasher.hash(self, item: [u8]) -> Hash {
   Int(siphash.siphash(@key, item) >> 1)
 }
 
+// Two fingerprints would take longer to work out than a short span takes to count.
+pub fn Hasher.has_key_of(self, other: Hasher) -> Bool { @key == other.key }
+
 // Tells hashers apart without giving away the key. It's made by another function than the hashes
 // are, so it isn't the hash of any item.
 pub fn Hasher.fingerprint(self) -> u64 {

@@ -15,17 +15,17 @@ proof fn covers_history(summary: Summary, kept: [Sighting], since: Moment, size:
 }
 
 // A sketch of the sightings that a summary holds is a sketch of all that it has seen.
-proof fn sketches_history(summary: Summary, hashes: [Hash], since: Moment) {
-  require since >= summary.retained_since
-  require is_sketch(hashes, summary.settled + summary.pending, since, summary.size)
-  claim is_sketch(hashes, summary.history, since, summary.size)
+proof fn sketches_history(summary: Summary, hashes: [Hash], since: Moment, size: SketchSize) {
+  require since >= summary.retained_since, size <= summary.size
+  require is_sketch(hashes, summary.settled + summary.pending, since, size)
+  claim is_sketch(hashes, summary.history, since, size)
 
   prove every each in summary.history {
     if each.at >= since and not summary.pending.has(each) {
-      ranking.accounts_for(hashes, each.hash, summary.size)
+      ranking.accounts_for(hashes, each.hash, size)
     }
   } by {
-    ranking.accounts_for_covered(hashes, summary.settled, each, summary.size)
+    ranking.accounts_for_covered(hashes, summary.settled, each, size)
   }
 }
 
@@ -39,7 +39,7 @@ proof fn compare_with_other_spans(summary: Summary, hashes: [Hash], since: Momen
       (other > since or found.count >= count) and (other < since or found.count <= count)
     }
   } by {
-    if other >= summary.retained_since and summary.sketch(other) returns others {
+    if other >= summary.retained_since and summary.sketch(other, summary.size) returns others {
       if other <= since { estimates.count_grows(hashes, others, summary.size) }
       if other >= since { estimates.count_grows(others, hashes, summary.size) }
     }
