@@ -1,7 +1,7 @@
 import codec
 import crc
 import random
-import ./model { Limits, SmallHash, SmallSighting, SmallTime, second, seen, widened }
+import ./model { Limits, SmallHash, SmallSighting, SmallTime, Span, second, seen, widened }
 
 fn summary_of(sightings: [Sighting], size: SketchSize = 3) -> Summary {
   var summary = Summary.new("secret", size)
@@ -377,6 +377,78 @@ fn expect_agreement(summary: Summary, history: [Sighting], moments: [Moment]) {
     found = summary.count_since(since)
     expect found.is_exact == (truth < summary.size)
     expect if found.is_exact { found.count == truth } else { found.count >= summary.size }
+  }
+}
+
+// A span of a summary that may have merged in another.
+data DrawnSpan { own: Peer, merged: Peer?, since: SmallTime }
+
+fn DrawnSpan.summary(self, size: SketchSize) -> Summary {
+  var summary = @own.summary(size)
+  if @merged is some(peer) { summary.merge(peer.summary(summary.size)) }
+  summary
+}
+
+fn DrawnSpan.model(self) -> Span {
+  var history = widened(@own.sightings), retained_since = @own.retained_since()
+  if @merged is some(peer) {
+    history.extend(widened(peer.sightings))
+    retained_since = max(retained_since, peer.retained_since())
+  }
+
+  Span { history, retained_since, since: second(@since) }
+}
+
+test "a comparison agrees with one that remembers everything" (a: DrawnSpan, b: DrawnSpan) {
+  size = each(3, 5)
+  expect_comparison(a.summary(size), a.model(), b.summary(size), b.model())
+}
+
+test "a comparison still agrees after many batches, wherever the two spans start" {
+  var rng = random.new(each(0..3)), histories = [List<Sighting>(), List<Sighting>()]
+  for n in 0..600 {
+    // Hashes that are spread over their range give counts of an ordinary size.
+    histories[rng.below(2)].push(seen(rng.below(256) << 55, n / 4 - rng.below(20)))
+  }
+
+  a = summary_of(histories[0], 16)
+  b = summary_of(histories[1], each(16, 40))
+  starts = [0, 60, 125, 140, 146, 150]
+  for a_start in starts {
+    a_span = Span { history: histories[0], retained_since: earliest_moment, since: second(a_start) }
+    for b_start in starts {
+      b_span = Span { ..a_span, history: histories[1], since: second(b_start) }
+      expect_comparison(a, a_span, b, b_span)
+      expect_comparison(a, a_span, a, Span { ..a_span, since: second(b_start) })
+    }
+  }
+}
+
+fn expect_comparison(a: Summary, a_span: Span, b: Summary, b_span: Span) {
+  size = min(a.size, b.size)
+  if model.refusal_to_compare(a_span, b_span, size) is some(reason) {
+    expect a.compare_spans(a_span.since, b, b_span.since) fails CompareError(given)
+      and given == reason
+    return
+  }
+
+  found = a.compare_spans(a_span.since, b, b_span.since)
+  expect b.compare_spans(b_span.since, a, a_span.since)
+    == Comparison { ..found, first_only: found.second_only, second_only: found.first_only }
+
+  fresh_a = summary_of(a_span.hashes().map(hash => seen(hash, 0)), size)
+  fresh_b = summary_of(b_span.hashes().map(hash => seen(hash, 0)), size)
+  expect found == fresh_a.compare_spans(second(0), fresh_b, second(0))
+  expect found.shared.count + found.first_only.count == fresh_a.count_since(second(0)).count
+  expect found.shared.count + found.second_only.count == fresh_b.count_since(second(0)).count
+
+  parts = [found.shared, found.first_only, found.second_only]
+  expect parts.map(part => part.is_exact) == model.exact_parts(a_span, b_span, size)
+  for index, truth in model.true_parts(a_span, b_span) {
+    part = parts[index]
+    expect part.count >= 0 and part.standard_error.is_finite()
+    expect if part.is_exact { part.standard_error == 0.0 } else { part.standard_error >= 1.0 }
+    if part.is_exact or truth == 0 { expect part.count == truth }
   }
 }
 

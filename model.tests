@@ -1,5 +1,5 @@
 // A slow, plain version of the spec, which remembers every sighting.
-import ./distinctsince { LimitError }
+import ./distinctsince { CompareError, LimitError }
 import ./ranking { Hash, Sighting }
 
 pub fn second(n: Int) -> Moment { Moment.from_seconds(n) }
@@ -51,4 +51,36 @@ pub fn refusal(
   needed = second(try limits.earliest)
   if other_start > needed and other_start > own_start { return :forgot_too_much(other_start) }
   none
+}
+
+// One side of a comparison, with all that its summary was ever given.
+pub data Span { history: List<Sighting>, retained_since: Moment, since: Moment }
+
+pub fn Span.hashes(self) -> List<Hash> { distinct_since(@history, @since) }
+
+// Why two spans with the same secret can't be compared.
+pub fn refusal_to_compare(a: Span, b: Span, size: Size) -> CompareError? {
+  if a.since < a.retained_since { return :first_forgotten(a.retained_since) }
+  if b.since < b.retained_since { return :second_forgotten(b.retained_since) }
+
+  for (one, other) in [(a.hashes(), b.hashes()), (b.hashes(), a.hashes())] {
+    if one.size >= size and not other.is_empty() and other.all(hash => hash > one[size - 1]) {
+      return :too_uneven
+    }
+  }
+
+  none
+}
+
+// How many hashes are in both spans, in the first only, and in the second only.
+pub fn true_parts(a: Span, b: Span) -> List<Int> {
+  of_a = Set.of(a.hashes())
+  of_b = Set.of(b.hashes())
+  [of_a.intersection(of_b).size, of_a.difference(of_b).size, of_b.difference(of_a).size]
+}
+
+// Which of those three parts are marked exact.
+pub fn exact_parts(a: Span, b: Span, size: Size) -> List<Bool> {
+  if a.hashes().size < size and b.hashes().size < size { return [true, true, true] }
+  [a.hashes().is_empty() or b.hashes().is_empty(), a.hashes().is_empty(), b.hashes().is_empty()]
 }
