@@ -23,6 +23,17 @@ fn main() {
 
     Console.print("  count_since: {(Clock.monotonic() - timer) / query_count} (total {total})")
 
+    // Each span is set against one that's a little shorter, so their sketches differ here and
+    // there.
+    timer = Clock.monotonic()
+    total = 0
+    for n in 0..query_count {
+      since = start + (end - start) / query_count * n
+      total += summary.compare_spans(since, summary, since + (end - since) / 4).shared.count
+    }
+
+    Console.print("  compare_spans: {(Clock.monotonic() - timer) / query_count} (total {total})")
+
     timer = Clock.monotonic()
     reach = summary.look_back_for(100_000) else panic("there are far more")
     Console.print("  look_back_for: {Clock.monotonic() - timer} (back {end - reach.since})")

@@ -33,6 +33,7 @@ fn check_size(size: Int) {
   encoded = west.encode()
   received = Summary.decode(encoded, secret)
   check_limits(east, received, whole, start)
+  check_comparison(east, received, start)
   east.merge(received)
   check(east.sightings() == whole.sightings(), "a merge differs from seeing it all, at {size}")
 
@@ -53,6 +54,20 @@ fn check_size(size: Int) {
   reach = east.look_back_for(1_000_000) else panic("there are far more")
   reached = item_count - (reach.since - start) / step
   check(F64(reached - 1_000_000).abs() <= 3.0 * reach.estimate.standard_error, "reached {reached}")
+}
+
+// Each server saw a third of the items alone, and they shared the other third.
+fn check_comparison(east: Summary, west: Summary, start: Moment) {
+  since = start - 1h
+  found = east.compare_spans(since, west, since)
+  for part in [found.shared, found.first_only, found.second_only] {
+    check(F64(part.count - item_count / 3).abs() <= 3.0 * part.standard_error, "{part} for a third")
+  }
+
+  for (own, server) in [(found.first_only, east), (found.second_only, west)] {
+    total = found.shared.count + own.count
+    check(total == server.count_since(since).count, "the parts add up to {total}, at {east.size}")
+  }
 }
 
 // West saw the very last item, so a microsecond in the latest limit decides its merge.
