@@ -33,7 +33,7 @@ pub fn estimate(smallest: [Hash], size: SketchSize) -> Estimate {
 
   // A guess never passes for a certainty.
   claim if not result.is_exact {
-    result.standard_error > 0.0 and result.standard_error.is_finite()
+    1.0 <= result.standard_error <= 1.0e20 and result.standard_error.is_finite()
   }
 
   if smallest.size < size {
@@ -43,6 +43,9 @@ pub fn estimate(smallest: [Hash], size: SketchSize) -> Estimate {
   proof at_least_position(smallest, size - 1)
   count = count_from_largest(smallest[size - 1], size)
   variance = F64(count) * F64(count - size + 1) / F64(size - 2)
+  prove F64(count) >= F64(size - 2) and F64(count - size + 1) >= 1.0
+  prove F64(count) * F64(count - size + 1) >= F64(size - 2)
+  prove 1.0 <= variance <= 1.0e38
   Estimate { count, standard_error: variance.sqrt(), is_exact: false }
 }
 
@@ -84,6 +87,17 @@ pub proof fn count_grows(fewer: [Hash], more: [Hash], size: SketchSize) {
     at_least_position(more, size - 1)
     lower_counts_more(more[size - 1], fewer[size - 1], size)
   }
+}
+
+// Of two full sketches, the one that ends lower never counts less.
+pub proof fn lower_end_counts_more(low: [Hash], high: [Hash], size: SketchSize) {
+  require is_rising(low), is_rising(high), low.size == size, high.size == size
+  require size <= Size.max_items(), low[size - 1] <= high[size - 1]
+  claim estimate(low, size).count >= estimate(high, size).count
+  claim if low[size - 1] == high[size - 1] { identical(estimate(low, size), estimate(high, size)) }
+
+  at_least_position(low, size - 1)
+  lower_counts_more(low[size - 1], high[size - 1], size)
 }
 
 proof fn lower_counts_more(low: Hash, high: Hash, size: SketchSize) {
