@@ -378,6 +378,17 @@ pub fn Summary.look_back_for(self, count: Int) -> Reach? {
 // Both are taken at the smaller of their sizes.
 pub fn Summary.compare_spans(self, since: Moment, other: Summary, other_since: Moment) -> Comparison
     fails CompareError {
+  // comparing.stet says when spans are too uneven, and what the parts are.
+  claim if not @has_secret_of(other) {
+    fails :different_secret
+  } else if since < @retained_since {
+    fails :first_forgotten(start) and start == @retained_since
+  } else if other_since < other.retained_since {
+    fails :second_forgotten(start) and start == other.retained_since
+  } else {
+    succeeds or fails :too_uneven
+  }
+
   if not @hasher.has_key_of(other.hasher) { fail :different_secret }
   if since < @retained_since { fail :first_forgotten(@retained_since) }
   if other_since < other.retained_since { fail :second_forgotten(other.retained_since) }
@@ -489,6 +500,8 @@ pub spec fn Summary.is_latest_time(self, moment: Moment) -> Bool {
 }
 
 pub spec fn Summary.has_secret(self, secret: [u8]) -> Bool { @hasher.is_keyed_by(secret) }
+
+pub spec fn Summary.has_secret_of(self, other: Summary) -> Bool { identical(@hasher, other.hasher) }
 
 // Two summaries have the same size and the same secret.
 pub spec fn Summary.has_settings_of(self, other: Summary) -> Bool {

@@ -1,0 +1,121 @@
+part of proved
+
+// The laws of comparing two spans, in terms of all that their summaries were ever given.
+
+// The list has every hash that was seen in the span, once each, in rising order.
+spec fn lists_span(hashes: [Hash], summary: Summary, since: Moment) -> Bool {
+  is_rising(hashes)
+    and (every hash in hashes { was_seen(summary.history, hash, since) })
+    and every each in summary.history { each.at < since or hashes.has(each.hash) }
+}
+
+// None of the first three reasons for a refusal applies.
+spec fn can_compare(a: Summary, a_since: Moment, b: Summary, b_since: Moment) -> Bool {
+  a.has_secret_of(b) and a_since >= a.retained_since and b_since >= b.retained_since
+}
+
+// The fourth reason is given just when it applies, and otherwise there's an answer.
+pub proof fn only_uneven_spans_are_refused(
+  a: Summary,
+  a_since: Moment,
+  of_a: [Hash],
+  b: Summary,
+  b_since: Moment,
+  of_b: [Hash],
+) {
+  require can_compare(a, a_since, b, b_since),
+    lists_span(of_a, a, a_since),
+    lists_span(of_b, b, b_since)
+
+  spec size = min(a.size, b.size)
+  claim if is_out_of_reach(of_a, of_b, size) or is_out_of_reach(of_b, of_a, size) {
+    a.compare_spans(a_since, b, b_since) fails :too_uneven
+  } else {
+    a.compare_spans(a_since, b, b_since) succeeds
+  }
+
+  sketches_are_prefixes(a, a_since, of_a, size)
+  sketches_are_prefixes(b, b_since, of_b, size)
+}
+
+// Just the parts that can be known are marked exact, and those are right.
+pub proof fn exact_parts_are_right(
+  a: Summary,
+  a_since: Moment,
+  of_a: [Hash],
+  b: Summary,
+  b_since: Moment,
+  of_b: [Hash],
+) {
+  require lists_span(of_a, a, a_since), lists_span(of_b, b, b_since)
+
+  spec are_small = max(of_a.size, of_b.size) < min(a.size, b.size)
+  claim if a.compare_spans(a_since, b, b_since) returns parts {
+    parts.shared.is_exact == (are_small or of_a.is_empty() or of_b.is_empty())
+      and parts.first_only.is_exact == (are_small or of_a.is_empty())
+      and parts.second_only.is_exact == (are_small or of_b.is_empty())
+  }
+
+  claim if a.compare_spans(a_since, b, b_since) returns parts {
+    (not parts.shared.is_exact or parts.shared.count == in_both(of_a, of_b))
+      and (not parts.first_only.is_exact
+        or parts.first_only.count == of_a.size - in_both(of_a, of_b))
+      and (not parts.second_only.is_exact
+        or parts.second_only.count == of_b.size - in_both(of_a, of_b))
+  }
+
+  claim if a.compare_spans(a_since, b, b_since) returns parts {
+    has_sound_error(parts.shared)
+      and has_sound_error(parts.first_only)
+      and has_sound_error(parts.second_only)
+  }
+
+  sketches_are_prefixes(a, a_since, of_a, min(a.size, b.size))
+  sketches_are_prefixes(b, b_since, of_b, min(a.size, b.size))
+}
+
+// No part is negative, and they add up to the counts of summaries of the smaller size that have the
+// same spans. Against an empty span, the other's own part is just that count, with its error.
+pub proof fn parts_add_up(
+  a: Summary,
+  a_since: Moment,
+  b: Summary,
+  b_since: Moment,
+  resized: Summary,
+) {
+  require resized.size == min(a.size, b.size), a_since >= resized.retained_since
+  require is_within(a, a_since, resized, a_since), is_within(resized, a_since, a, a_since)
+  claim if a.compare_spans(a_since, b, b_since) returns parts
+      and resized.count_since(a_since) returns whole {
+    parts.shared.count >= 0
+      and parts.first_only.count >= 0
+      and parts.shared.count + parts.first_only.count == whole.count
+      and ((any each in b.history { each.at >= b_since }) or identical(parts.first_only, whole))
+  }
+
+  sketches_agree(a, a_since, resized, a_since, resized.size)
+}
+
+// Whatever has this size and this span's hashes is the start of their list.
+proof fn sketches_are_prefixes(summary: Summary, since: Moment, hashes: [Hash], size: Int) {
+  require lists_span(hashes, summary, since), size >= 3
+  claim every sketch: List<Hash> {
+    if is_sketch(sketch, summary.history, since, size) {
+      sketch == hashes[..min(hashes.size, size)]
+    }
+  } by {
+    same_sketch(sketch, hashes[..min(hashes.size, size)], size)
+  }
+}
+
+// Spans with the same hashes have the same sketch, at any size.
+proof fn sketches_agree(a: Summary, a_since: Moment, b: Summary, b_since: Moment, size: Int) {
+  require is_within(a, a_since, b, b_since), is_within(b, b_since, a, a_since)
+  claim every of_a: List<Hash>, of_b: List<Hash> {
+    if is_sketch(of_a, a.history, a_since, size) and is_sketch(of_b, b.history, b_since, size) {
+      of_a == of_b
+    }
+  } by {
+    same_sketch(of_a, of_b, size)
+  }
+}
