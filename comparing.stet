@@ -96,7 +96,58 @@ pub proof fn parts_add_up(
   sketches_agree(a, a_since, resized, a_since, resized.size)
 }
 
-// Whatever has this size and this span's hashes is the start of their list.
+// Swapping the spans swaps their own parts, errors included, and changes nothing else. So what
+// these laws say of the first span's own part also holds for the second's.
+pub proof fn swapping_swaps_own_parts(a: Summary, a_since: Moment, b: Summary, b_since: Moment) {
+  claim (a.compare_spans(a_since, b, b_since) succeeds)
+    == (b.compare_spans(b_since, a, a_since) succeeds)
+  claim if a.compare_spans(a_since, b, b_since) returns parts
+      and b.compare_spans(b_since, a, a_since) returns swapped {
+    swapped.mirrors(parts)
+  }
+
+  overlaps.compares_either_way(min(a.size, b.size))
+}
+
+// Spans with no hash in common share 0, and a span that lies inside the other has 0 of its own.
+pub proof fn nothing_is_made_up(a: Summary, a_since: Moment, b: Summary, b_since: Moment) {
+  spec are_apart = every each in a.history {
+    each.at < a_since or not was_seen(b.history, each.hash, b_since)
+  }
+
+  claim if a.compare_spans(a_since, b, b_since) returns parts {
+    (not are_apart or parts.shared.count == 0)
+      and (not is_within(a, a_since, b, b_since) or parts.first_only.count == 0)
+  }
+}
+
+// The answer depends on nothing but the smaller size, and which hashes were seen in each span. So
+// it's what fresh summaries of those spans give, whatever was merged, seen or forgotten before.
+pub proof fn same_hashes_same_comparison(
+  a: Summary,
+  a_since: Moment,
+  b: Summary,
+  b_since: Moment,
+  fresh_a: Summary,
+  fresh_b: Summary,
+  start: Moment,
+) {
+  require can_compare(a, a_since, b, b_since), can_compare(fresh_a, start, fresh_b, start)
+  require min(fresh_a.size, fresh_b.size) == min(a.size, b.size)
+  require is_within(a, a_since, fresh_a, start), is_within(fresh_a, start, a, a_since)
+  require is_within(b, b_since, fresh_b, start), is_within(fresh_b, start, b, b_since)
+  claim (a.compare_spans(a_since, b, b_since) succeeds)
+    == (fresh_a.compare_spans(start, fresh_b, start) succeeds)
+  claim if a.compare_spans(a_since, b, b_since) returns parts
+      and fresh_a.compare_spans(start, fresh_b, start) returns fresh {
+    identical(parts, fresh)
+  }
+
+  sketches_agree(a, a_since, fresh_a, start, min(a.size, b.size))
+  sketches_agree(b, b_since, fresh_b, start, min(a.size, b.size))
+}
+
+// A span's sketch is the start of the list of its hashes.
 proof fn sketches_are_prefixes(summary: Summary, since: Moment, hashes: [Hash], size: Int) {
   require lists_span(hashes, summary, since), size >= 3
   claim every sketch: List<Hash> {

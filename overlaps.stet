@@ -55,6 +55,12 @@ pub fn compare(first: [Hash], second: [Hash], size: SketchSize) -> Comparison? {
     result is some(parts) and identical(parts.first_only, estimate(first, size))
   }
 
+  // Nothing is made up.
+  claim if result is some(parts) and in_both(first, second) == 0 { parts.shared.count == 0 }
+  claim if result is some(parts) and (every hash in first { accounts_for(second, hash, size) }) {
+    parts.first_only.count == 0
+  }
+
   first_count = estimate(first, size)
   second_count = estimate(second, size)
   if first.is_empty() or second.is_empty() {
@@ -184,6 +190,12 @@ pub spec fn Comparison.add_up_to(self, first_count: Int, second_count: Int) -> B
     and @second_only.count >= 0
     and @shared.count + @first_only.count == first_count
     and @shared.count + @second_only.count == second_count
+}
+
+pub spec fn Comparison.mirrors(self, other: Comparison) -> Bool {
+  identical(@shared, other.shared)
+    and identical(@first_only, other.second_only)
+    and identical(@second_only, other.first_only)
 }
 
 // A guess never passes for a certainty.

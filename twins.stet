@@ -37,8 +37,8 @@ pub proof fn twins_count_alike(a: Summary, b: Summary, since: Moment) {
   claim identical(a.count_since(since), b.count_since(since))
 
   if a.smallest_hashes(since) returns of_a and b.smallest_hashes(since) returns of_b {
-    accounts_for_twin(a, b, since, of_a)
-    accounts_for_twin(b, a, since, of_b)
+    accounts_for_twin(a, b, since, of_a, a.size)
+    accounts_for_twin(b, a, since, of_b, a.size)
     same_sketch(of_a, of_b, a.size)
   }
 }
@@ -49,6 +49,26 @@ pub proof fn twins_look_back_alike(a: Summary, b: Summary, count: Int) {
 
   if a.look_back_for(count) is some(reach) { twins_count_alike(a, b, reach.since) }
   if b.look_back_for(count) is some(reach) { twins_count_alike(a, b, reach.since) }
+}
+
+pub proof fn twins_compare_alike(
+  a: Summary,
+  twin_of_a: Summary,
+  a_since: Moment,
+  b: Summary,
+  twin_of_b: Summary,
+  b_since: Moment,
+) {
+  require are_twins(a, twin_of_a), are_twins(b, twin_of_b), can_compare(a, a_since, b, b_since)
+  claim (a.compare_spans(a_since, b, b_since) succeeds)
+    == (twin_of_a.compare_spans(a_since, twin_of_b, b_since) succeeds)
+  claim if a.compare_spans(a_since, b, b_since) returns parts
+      and twin_of_a.compare_spans(a_since, twin_of_b, b_since) returns of_twins {
+    identical(parts, of_twins)
+  }
+
+  twins_sketch_alike(a, twin_of_a, a_since, min(a.size, b.size))
+  twins_sketch_alike(b, twin_of_b, b_since, min(a.size, b.size))
 }
 
 pub fn adding_keeps_twins(edit a: Summary, edit b: Summary, hash: Hash, at: Moment) {

@@ -36,6 +36,7 @@ proof fn samples_fit(a: [Hash], b: [Hash], size: SketchSize) {
   spec of_a = count_within_reach(a, b, size)
   spec of_b = count_within_reach(b, a, size)
   claim in_both(a, b) <= of_a
+  claim if every hash in a { accounts_for(b, hash, size) } { in_both(a, b) == of_a }
   claim if of_a <= of_b { estimate(a, size).count <= estimate(b, size).count }
   claim if of_a == of_b { identical(estimate(a, size), estimate(b, size)) }
 
@@ -43,5 +44,21 @@ proof fn samples_fit(a: [Hash], b: [Hash], size: SketchSize) {
   prove every hash in a[of_a..] { not b.has(hash) }
   if a.size == size and b.size == size and b[size - 1] <= a[size - 1] {
     estimates.lower_end_counts_more(b, a, size)
+  }
+}
+
+pub proof fn compares_either_way(size: SketchSize) {
+  claim every a: List<Hash>, b: List<Hash> {
+    if is_rising(a)
+        and is_rising(b)
+        and a.size <= size
+        and b.size <= size
+        and compare(a, b, size) returns some(parts)
+        and compare(b, a, size) returns some(swapped) {
+      swapped.mirrors(parts)
+    }
+  } by {
+    in_both_either_way(a, b)
+    if a.size == size or b.size == size { samples_fit(a, b, size) }
   }
 }

@@ -33,15 +33,29 @@ proof fn inherits(a: Summary, b: Summary, heir: Summary) {
   }
 }
 
-// The sketch of one twin accounts for all that the other saw.
-proof fn accounts_for_twin(a: Summary, b: Summary, since: Moment, hashes: [Hash]) {
-  require are_twins(a, b), since >= a.retained_since, is_sketch(hashes, a.history, since, a.size)
-  claim every each in b.history { each.at < since or accounts_for(hashes, each.hash, a.size) }
+// The sketch of one twin, at its size or a smaller one, accounts for all that the other saw.
+proof fn accounts_for_twin(a: Summary, b: Summary, since: Moment, hashes: [Hash], size: Int) {
+  require are_twins(a, b), since >= a.retained_since, 3 <= size <= a.size
+  require is_sketch(hashes, a.history, since, size)
+  claim every each in b.history { each.at < since or accounts_for(hashes, each.hash, size) }
 
   prove every each in b.history {
-    if each.at >= since { accounts_for(hashes, each.hash, a.size) }
+    if each.at >= since { accounts_for(hashes, each.hash, size) }
   } by {
-    ranking.accounts_for_covered(hashes, a.sightings(), each, a.size)
+    ranking.accounts_for_covered(hashes, a.sightings(), each, size)
+  }
+}
+
+proof fn twins_sketch_alike(a: Summary, b: Summary, since: Moment, size: Int) {
+  require are_twins(a, b), since >= a.retained_since, 3 <= size <= a.size
+  claim every of_a: List<Hash>, of_b: List<Hash> {
+    if is_sketch(of_a, a.history, since, size) and is_sketch(of_b, b.history, since, size) {
+      of_a == of_b
+    }
+  } by {
+    accounts_for_twin(a, b, since, of_a, size)
+    accounts_for_twin(b, a, since, of_b, size)
+    same_sketch(of_a, of_b, size)
   }
 }
 
