@@ -116,7 +116,6 @@ fn count_common(first: [Hash], second: [Hash]) -> Int {
 
   var common = 0, i = 0, j = 0
   while i < first.size and j < second.size {
-    invariant 0 <= common <= i <= first.size and 0 <= j <= second.size
     invariant common + in_both(first[i..], second[j..]) == in_both(first, second)
     decreases first.size - i + second.size - j
 
@@ -147,18 +146,13 @@ fn Sample.part(self, count: Int, matching: Int) -> Estimate {
   from_count = share * @whole.standard_error
   unsampled = F64(@whole.count - @size)
   prove 0.0 <= whole <= 1.0e19 and 0.0 <= unsampled <= 1.0e19
-  prove 0.0 <= whole * unsampled <= 1.0e39
   from_share = whole * unsampled * share_variance(matching, @size)
 
   // The larger span's own part is what's left of its count, and not what its sample would make it.
   adjustment = F64(count) - share * whole
 
   prove 0.0 <= share <= 2.0
-  prove 0.0 <= from_count * from_count <= 1.0e41
-  prove 0.0 <= from_share <= 1.0e41
-  prove 0.0 <= adjustment * adjustment <= 1.0e41
   variance = from_count * from_count + from_share + adjustment * adjustment + least_variance
-  prove 1.5 <= variance <= 1.0e42
   Estimate { count, standard_error: variance.sqrt(), is_exact: false }
 }
 

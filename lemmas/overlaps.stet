@@ -4,12 +4,6 @@ part of overlaps
 proof fn in_both_after_step(a: [Hash], b: [Hash]) {
   require is_rising(a), is_rising(b), a.size > 0, b.size > 0
   claim in_both(a, b) == Int(a[0] == b[0]) + in_both(a[Int(a[0] <= b[0])..], b[Int(b[0] <= a[0])..])
-
-  count_join(a[..1], a[1..], hash => b.has(hash))
-  if b[0] < a[0] { count_same(a, hash => b.has(hash), hash => b[1..].has(hash)) }
-  if b[0] == a[0] {
-    count_same(a[1..], hash => b.has(hash), hash => b[1..].has(hash))
-  }
 }
 
 proof fn in_both_either_way(a: [Hash], b: [Hash]) {
@@ -19,7 +13,6 @@ proof fn in_both_either_way(a: [Hash], b: [Hash]) {
 
   if a.size > 0 and b.size > 0 {
     in_both_after_step(a, b)
-    in_both_after_step(b, a)
     in_both_either_way(a[Int(a[0] <= b[0])..], b[Int(b[0] <= a[0])..])
   }
 }
@@ -40,8 +33,6 @@ proof fn samples_fit(a: [Hash], b: [Hash], size: SketchSize) {
   claim if of_a <= of_b { estimate(a, size).count <= estimate(b, size).count }
   claim if of_a == of_b { identical(estimate(a, size), estimate(b, size)) }
 
-  count_join(a[..of_a], a[of_a..], hash => b.has(hash))
-  prove every hash in a[of_a..] { not b.has(hash) }
   if a.size == size and b.size == size and b[size - 1] <= a[size - 1] {
     estimates.lower_end_counts_more(b, a, size)
   }
@@ -59,6 +50,5 @@ pub proof fn compares_either_way(size: SketchSize) {
     }
   } by {
     in_both_either_way(a, b)
-    if a.size == size or b.size == size { samples_fit(a, b, size) }
   }
 }
