@@ -1,5 +1,6 @@
 // Two servers each summarize an hour of requests. One sends its summary to the other, which refuses
-// a third whose clock is wrong. An operator then asks about spans that nobody chose beforehand.
+// a third whose clock is wrong. An operator then asks about spans that nobody chose beforehand,
+// and tells new clients from returning ones by a copy that was saved 20 minutes ago.
 import distinctsince { Summary }
 import random
 
@@ -10,10 +11,20 @@ fn main() {
   now = Clock.now()
   var east = Summary.new(secret), west = Summary.new(secret)
 
-  // This is only kept to show how good the estimates are.
-  var last_seen = Map<Text, Moment>(), rng = random.new(1)
+  saved_at = now - 20m
+  var saved = List<u8>(), rng = random.new(1)
+
+  // These are only kept to show how good the estimates are.
+  var last_seen = Map<Text, Moment>(), seen_before_saving = Set<Text>()
   for age in reverse 0..36_000 {
     at = now - age * 100ms
+    if at == saved_at {
+      var both = copy east
+      both.merge(west)
+      saved = both.encode()
+      seen_before_saving = Set.of(last_seen.keys())
+    }
+
     client = "client {rng.below(40_000)}"
     if rng.chance(0.5) { east.add(client, at) } else { west.add(client, at) }
     last_seen[client] = at
@@ -42,6 +53,16 @@ fn main() {
   if east.look_back_for(10_000) is some(reach) {
     Console.print("10,000 clients takes about {(now - reach.since) / 1m} min.")
   }
+
+  // The live summary only knows when a client was last seen. The copy knows who had come before.
+  clients = east.compare_spans(saved_at, Summary.decode(saved, secret), now - 1h)
+  returning = last_seen.count((client, at) => at >= saved_at and seen_before_saving.has(client))
+  new = last_seen.size - seen_before_saving.size
+  gone = seen_before_saving.size - returning
+  Console.print("The last 20 min against the 40 before:")
+  Console.print("  Returning: {clients.shared} (really {returning.with_commas()})")
+  Console.print("  New: {clients.first_only} (really {new.with_commas()})")
+  Console.print("  Gone: {clients.second_only} (really {gone.with_commas()})")
 
   _ = east.count_since(now - 2h) catch _ {
     Console.print("The last two hours are no longer retained.")

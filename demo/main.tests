@@ -15,6 +15,10 @@ test "the merged summary answers the operator's questions" {
     Last 20 min: about 10,386 ± 308 (really 10,317)
     Last 60 min: about 25,143 ± 770 (really 23,751)
     10,000 clients takes about 19 min.
+    The last 20 min against the 40 before:
+      Returning: about 5,065 ± 255 (really 4,663)
+      New: about 5,321 ± 259 (really 5,654)
+      Gone: about 13,874 ± 636 (really 13,434)
     The last two hours are no longer retained.
 
     """
