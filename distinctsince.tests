@@ -75,9 +75,11 @@ test "every byte of a secret matters" {
     other = Summary.new(guess, 3)
     if guess == secret {
       expect summary.merge(other) succeeds
+      expect summary.compare_spans(second(0), other, second(0)) succeeds
       expect Summary.decode(encoded, guess).hash("ann") == summary.hash("ann")
     } else {
       expect summary.merge(other) fails :different_secret
+      expect summary.compare_spans(second(0), other, second(0)) fails :different_secret
       expect Summary.decode(encoded, guess) fails :different_secret
       expect other.hash("ann") != summary.hash("ann")
     }
