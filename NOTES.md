@@ -1,7 +1,7 @@
 # Notes
 
 ## Open questions
-- Against an empty span, should the other's own part have a wider error than its count does? Two rules clash there for a span that's just a few items over the size. The part is to have its count's error, which then covers the truth as little as 88% of the time, but a part's error is to cover it 90% of the time. For now it has its count's error, as that rule is the more specific, and counts may not change.
+- Against an empty span, should the other's own part have a wider error than its count does? Two rules clash there for a span that's just a few items over the size. The part is to have its count's error, which covers the truth only 88% of the time for 1,028 items at the default size, but a part's error is to cover it 90% of the time. For now it has its count's error, as that rule is the more specific, and counts may not change.
 
 ## Rules that must always hold
 1. For any retained span, the smallest hashes are those of a fresh sketch built on that span alone.

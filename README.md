@@ -1,5 +1,5 @@
 # distinctsince
-Estimates how many different items have appeared since any moment: the clients of the last minute, the last hour, or any span that you choose after the fact. It keeps only the hashes that could still be among the smallest for some span, each with the time that it was last seen. Summaries from several servers can be merged.
+Estimates how many different items have appeared since any moment: the clients of the last minute, the last hour, or any span that you choose after the fact. It keeps only the hashes that could still be among the smallest for some span, each with the time that it was last seen. Summaries from several servers can be merged, and two spans can be compared to count what they share.
 
 Add it to a program with `stet add DIR local/distinctsince`, where DIR is this folder.
 
@@ -29,7 +29,7 @@ fn main() {
 }
 ```
 
-demo/main.stet does the same with an hour of traffic, where a count reads `about 10,386 ± 308`, and a server whose clock is a day ahead is turned away.
+demo/main.stet does the same with an hour of traffic, where a count reads `about 10,386 ± 308`, and a server whose clock is a day ahead is turned away. It also tells new clients from returning ones.
 
 | Call | What it does |
 |-|-|
@@ -37,6 +37,7 @@ demo/main.stet does the same with an hour of traffic, where a count reads `about
 | `add(item, at)` | Records that some text or bytes were seen. Times may come in any order. `hash(item)` and `add_hash(hash, at)` are its two halves. |
 | `count_since(moment)` | Returns an `Estimate` of the items seen at that moment or later, with `count`, `standard_error` and `is_exact`. |
 | `look_back_for(count)` | Returns the latest moment, `since`, whose count is at least this, and its `estimate`. It's none if no retained span has that many. The count has to be at least 1. |
+| `compare_spans(moment, other, other_moment)` | Returns a `Comparison` of this summary's span with the other's, which has an `Estimate` for each of `shared`, `first_only` and `second_only`. See below. |
 | `forget_before(moment)` | Gives up older sightings. From then on, asking about a span that starts before `retained_since` fails with `Forgotten`. |
 | `merge(other)` | Takes in another summary, and retains the spans that both did. It fails if the other has a different secret or a smaller size. |
 | `merge_with_limits(other, earliest = none, latest = none)` | Does the same, but also fails if the other is outside either limit. See below. |
@@ -44,6 +45,58 @@ demo/main.stet does the same with an hour of traffic, where a count reads `about
 | `smallest_hashes(moment)`, `sightings()` | Show a span's sketch, and all the hashes that are still useful. |
 
 The package uses no ports, so you pass it the time. A Summary is a plain value: to use one from several tasks, keep it in a shared type of your own.
+
+## New and returning clients
+One summary alone can't tell them apart, because it only keeps the time that each client was last seen. A client who came on Monday and again on Tuesday looks just like one who first came on Tuesday. So save a copy when the new span begins, and compare the live summary with that.
+
+```stet
+var live = Summary.new(secret)
+for client in ["ann", "bo", "cy"] { live.add(client, monday + 9h) }
+saved = live.encode()  // At midnight.
+for client in ["bo", "dee", "eve"] { live.add(client, tuesday + 9h) }
+
+clients = live.compare_spans(tuesday, Summary.decode(saved, secret), monday) catch reason {
+  Log.line("can't compare the days: {reason}")
+  return
+}
+
+Console.print("returning: {clients.shared}")  // exactly 1
+Console.print("new: {clients.first_only}")  // exactly 2
+Console.print("gone: {clients.second_only}")  // exactly 2
+```
+
+Here "new" means not seen in the copy's span, so it includes a client who last came on Sunday. To count who uses both of two services, compare their summaries in the same way. The two may also be one summary. If their sizes differ, both are taken at the smaller.
+
+The shared part and a span's own part add up to that span's count. All three parts are exact if each span has fewer hashes than the size. If a span is empty, its two parts are exactly 0, and the other's own part is just its count. Any other part has an error of at least 1, even if it reads 0, and unlike a count it may fall as more is seen.
+
+A comparison fails with the first `CompareError` that applies, and each prints as a sentence:
+
+| Case | Reason |
+|-|-|
+| `:different_secret` | The secrets differ. |
+| `:first_forgotten(since)` | The first span starts before its summary's retained span, which starts at `since`. |
+| `:second_forgotten(since)` | The same, for the second span. |
+| `:too_uneven` | Neither span is empty, one has at least the size in hashes, and all the other's are above the largest of that one's smallest hashes. |
+
+### What can usefully be compared
+A comparison sees a sample of both spans, in which each hash stands for about `larger count / size` items. At the default size, that's a thousandth of the larger span. **A part, or a whole span, needs to be about 1% of the larger span** to be known to within a third, and below about 0.3% it can't be told from 0. A larger size lowers those shares in proportion.
+
+These figures are from test/honest_errors.stet, over 400 secrets at the default size, where the larger span has 50,000 clients:
+
+| Smaller span | Truly shared | Average error of the shared part | It reads 0 | Refused as too uneven |
+|-|-|-|-|-|
+| 50,000 | 20,000 | 982 | 0% | 0% |
+| 50,000 | 5,000 | 499 | 0% | 0% |
+| 50,000 | 500 | 172 | 0% | 0% |
+| 50,000 | 150 | 110 | 4% | 0% |
+| 50,000 | 50 | 84 | 35% | 0% |
+| 5,000 | 3,000 | 259 | 0% | 0% |
+| 500 | 300 | 98 | 0% | 0% |
+| 150 | 90 | 64 | 9% | 4% |
+| 50 | 30 | 24 | 28% | 35% |
+| 20 | 17 | 10 | 10% | 64% |
+
+A small own part is as hard to see as a small overlap: where each span has 50 clients of its own, their errors average 89. In all of these, each part was within twice its error of the truth in at least 93% of the answers. Against an empty span, the other's own part has its count's error, so it can fall to 88%, as "Choosing a size" says.
 
 ## Refusing a server whose clock is wrong
 A sighting whose time is in the future counts in every span until then, and a merge gives up any span that the other summary has forgotten. Neither can be undone. So give `merge_with_limits` the `earliest` moment that you still need, the `latest` that you believe, or both. It fails with the first of these reasons that applies, and each prints as a sentence:
@@ -61,35 +114,43 @@ The limits don't notice a clock that's slow, or one that's wrong by less than th
 
 ## What a caller has to check
 - **Numbers that an operator types.** A count below 1 for `look_back_for`, or a size below 3, is a panic.
-- **Who sees the counts.** Someone who can add items and watch the count learns which have small hashes, even without the secret. Sending just those again inflates a later count.
+- **Who sees the counts.** Someone who can add items and watch the count learns which have small hashes, even without the secret. Sending just those again inflates a later count. Someone who can compare a summary with one of their own choosing may learn whether it saw a certain item.
 
 ## Choosing a size
 A span with fewer distinct hashes than the size is counted exactly. For a larger one, the standard error is at most `count / sqrt(size - 2)`, and the truth is within twice that about 95% of the time. For a span that's just a few items over the size, that can fall to 88%, or to 83% at the smallest sizes, though the miss is then only a few items. Hashes have 63 bits, so the chance that any two of 1,024 items share one is about 1 in 10^13.
 
 After n different items, about `size * (1 + ln(n / size))` hashes are useful, so a summary stays small even if it never forgets. Each takes 16 bytes, about as many again may be waiting for the next batch, and spare room can double both. So allow 64 bytes for each, and more while a batch runs. These figures are from bench/main.stet, for 20 million items on one core:
 
-| Size | Error | Useful hashes | Encoded | `add` | `count_since` | `look_back_for` |
-|-|-|-|-|-|-|-|
-| 256 | 6.3% | 3,120 | 51 KB | 80 ns | 2 µs | 0.3 ms |
-| 1,024 | 3.1% | 11,126 | 183 KB | 90 ns | 6 µs | 1 ms |
-| 16,384 | 0.8% | 132,828 | 2.2 MB | 140 ns | 0.2 ms | 70 ms |
+| Size | Error | Useful hashes | Encoded | `add` | `count_since` | `compare_spans` | `look_back_for` |
+|-|-|-|-|-|-|-|-|
+| 256 | 6.3% | 3,120 | 51 KB | 80 ns | 2 µs | 4 µs | 0.3 ms |
+| 1,024 | 3.1% | 11,126 | 183 KB | 90 ns | 6 µs | 15 µs | 1 ms |
+| 16,384 | 0.8% | 132,828 | 2.2 MB | 140 ns | 0.2 ms | 0.4 ms | 70 ms |
 
 The time for `add` is an average. Most calls only append, and the one that finds a batch full goes through the whole summary.
 
 Memory is freed a batch at a time. So an idle summary may keep it until its next batch or merge, even if it has forgotten everything.
 
 ## What's proved
-These hold at every size, after any adds, merges and forgetting, in any order. proved.stet and twins.stet have the laws that compare summaries.
+These hold at every size, after any adds, merges and forgetting, in any order. proved.stet, comparing.stet and twins.stet have the laws that compare summaries.
 
 **Counting**
 - For any retained span, the smallest hashes are those of a fresh sketch built on that span alone.
 - A count is marked exact just when the span has fewer distinct hashes than the size, and it's then the number of those hashes.
-- Any other count is `(size - 1) / u`, to the nearest item but at least the size, where the span's smallest hashes reach a fraction u of the way up their range. Its stated error is finite and above zero.
+- Any other count is `(size - 1) / u`, to the nearest item but at least the size, where the span's smallest hashes reach a fraction u of the way up their range. Its stated error is finite and at least 1.
 - Seeing an item again only ever moves its time forward: `sightings` gives each hash the latest time that it was seen.
-- Looking further back, or seeing more, never lowers a count.
+- Looking further back, or seeing more, never lowers a span's count.
 - `look_back_for` finds the latest moment that reaches the count, and none only if no retained moment does.
 - A query is refused just when its span starts before `retained_since`, and the failure gives that moment.
 - An item's hash is the top 63 bits of SipHash-2-4 of the whole item. The key is the first half of the SHA-256 of the whole secret.
+
+**Comparing**
+- No part is negative, and the shared part and a span's own part add up to that span's count at the smaller size.
+- The parts that are marked exact are just those that are described above, and they're right. Against an empty span, the other's own part is its count, with that count's error. Any part that isn't exact has a finite error of at least 1.
+- Spans with no hash in common have a shared part of 0, and a span whose hashes are all in the other has an own part of 0.
+- Swapping the spans swaps their own parts, errors included, and changes nothing else.
+- The answer depends only on the smaller size and on which hashes were seen in each span. So it's what fresh summaries of those spans would give, whatever was merged, sent, or seen or forgotten before them.
+- A comparison is refused just when one of its four reasons applies, and gives the first, with its time. Secrets count as different just when their keys are.
 
 **Merging and sending**
 - A merged summary gives the answers of one that saw everything, for the spans that it retains. Order and repeats make no difference, and a refused merge changes nothing.
@@ -109,13 +170,13 @@ These hold at every size, after any adds, merges and forgetting, in any order. p
 The proofs are about hashes, so two items that share one count as one. They can't show that different items get different hashes, or different secrets different fingerprints, which is only very likely. They assume that memory doesn't run out, and they rely on the claims of Stet's standard library, for SipHash, SHA-256, CRC-32 and the binary format.
 
 ## What's only tested
-- How close the estimates are, the size of the stated error, and that it's honest.
+- How close the estimates are, the size of the stated error, and that it's honest. The same goes for the parts of a comparison that aren't exact: the proofs only bound them, and make them add up.
 - That the default size is 1,024.
-- That changing any one byte of an item changes its hash, and that changing any one byte of a secret gets a merge refused.
+- That changing any one byte of an item changes its hash, and that changing any one byte of a secret gets a merge or a comparison refused.
 - That hashes, fingerprints and encoded bytes stay the same from one release to the next.
 - That bytes which are cut short or extended are refused, even with a right checksum. Other damage to several bytes can get past the checksum, about once in 4 billion times.
 - That the number of useful hashes grows only with the logarithm of the number of items. It can't be proved, since hashes that rise with time are all useful. Then only `forget_before` bounds it.
 - That each batch gives back the memory that's no longer needed, however large the summary once was. test/memory.stet measures the heap.
 - The wording of counts and failures.
 
-The tests also compare the package with a model that remembers every sighting, and test/full_size.stet runs 20 million items through two servers. That `look_back_for` gets a count of at least 1, and that a size or a hash is in its range, is checked at run time. The timings above were measured, and nothing checks them.
+The tests also compare the package with a model that remembers every sighting, and test/full_size.stet runs 20 million items through two servers. That `look_back_for` gets a count of at least 1, and that a size or a hash is in its range, is checked at run time. The timings above were measured, and nothing checks them. Of the figures for comparisons, test/honest_errors.stet checks that each part is within twice its error 90% of the time, and that a few of the average errors stay under a limit.
