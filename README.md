@@ -79,7 +79,7 @@ A comparison fails with the first `CompareError` that applies, and each prints a
 | `:too_uneven` | Neither span is empty, one has at least the size in hashes, and all the other's are above the largest of that one's smallest hashes. |
 
 ### What can usefully be compared
-A comparison sees a sample of both spans, in which each hash stands for about `larger count / size` items. At the default size, that's a thousandth of the larger span. **A part, or a whole span, needs to be about 1% of the larger span** to be known to within a third, and below about 0.3% it can't be told from 0. A larger size lowers those shares in proportion.
+A comparison sees a sample of both spans, in which each hash stands for about `larger count / size` items. At the default size, that's a thousandth of the larger span. **A part needs to be about 1% of the larger span** for its error to be a third of it, and below about 0.3% it can't be told from 0. So **a span that's under 1% of the other is hardly worth comparing,** and under 0.3% it's often refused. A larger size lowers those shares in proportion.
 
 These figures are from test/honest_errors.stet, over 400 secrets at the default size, where the larger span has 50,000 clients:
 
