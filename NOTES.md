@@ -1,14 +1,14 @@
 # Notes
 
 ## Open questions
-- Against an empty span, should the other's own part have a wider error than its count does? Two rules clash there for a span that's just a few items over the size. The part is to have its count's error, which covers the truth only 88% of the time for 1,028 items at the default size, but a part's error is to cover it 90% of the time. For now it has its count's error, as that rule is the more specific, and counts may not change.
+- May raising the size give up the longer spans? The ticket has a summary carry on from where it was, and answer as any summary of the new size does. But a span with as many hashes as the old size may already have lost the next ones. At 4,096, a summary that saw 50,000 clients at one moment at 1,024 would count "exactly 1,024", against rules 1, 2 and 6. Those outrank the ticket, so for now a raise forgets just the spans that weren't counted exactly. A collector that merges such a summary loses them too. The other choice is to refuse the raise until the caller has forgotten them.
 
 ## Rules that must always hold
 1. For any retained span, the smallest hashes are those of a fresh sketch built on that span alone.
 2. A span with fewer distinct hashes than the sketch size is counted exactly.
 3. Seeing an item again only ever moves its time forward.
 4. Merging summaries gives the answers of one summary that saw everything, so nobody is counted twice.
-5. Looking further back, or seeing more, never lowers a span's count. It may lower a part of a comparison.
+5. Looking further back, or seeing more, never lowers a span's count. It may lower a part of a comparison, and a change of size may move any estimate either way.
 6. A span that has been partly forgotten is refused, and never undercounted.
 7. A summary lists no hash that enough newer, smaller ones outrank. Each batch frees the memory of those, and of forgotten ones.
 8. Encoding and decoding a summary changes none of its answers, then or later, however large it is.
@@ -22,12 +22,18 @@
 16. A comparison is refused just when a reason applies, and gives the first.
 17. Swapping the spans of a comparison swaps their own parts, errors included, and changes nothing else.
 18. Spans with no hash in common have a shared part of 0, and a span whose hashes are all in the other has an own part of 0.
+19. Once changed, a summary has the size that was asked for, also after it's encoded and decoded.
+20. Giving a summary the size that it already has changes none of its answers.
+21. A change of size keeps the secret, and what was forgotten stays forgotten. For the spans that it retains, the summary then answers as one of that size that saw the same.
 
 ## Other rules
 - A smaller hash that was seen at the very same moment counts as newer, since every span that has one of the two has both.
 - A sighting from before the retained span is accepted, and has no effect.
 - A span's count that isn't exact is a whole number, and is never less than the sketch size. A part of a comparison may be less.
-- A summary retains everything until its caller forgets, or merges a summary that has.
+- A summary retains everything until its caller forgets, raises its size, or merges a summary that retains less.
+- Lowering the size gives up no span. Raising it keeps just the spans that were counted exactly, so the retained span starts a microsecond after the latest that wasn't. That holds even if no hash was really dropped, since encoded bytes can't show that (rules 8 and 10).
+- A raise fails, and changes nothing, if it would keep no span at all. That takes as many hashes as the old size at the very last Moment that there is.
+- A change of size is a batch, and takes no longer than a few merges.
 - Memory is freed a batch at a time, so an idle summary may keep it.
 - Looking back for a count below 1 is the caller's mistake, and panics.
 - A merge is refused as too far ahead if the other summary's newest sighting, or the start of its retained span, is after the latest limit. The failure gives the later of the two. The receiver's own times aren't checked.
@@ -37,4 +43,4 @@
 - Of several reasons to refuse a comparison, the first of these is given: a different secret, the first span forgotten, the second span forgotten, too uneven.
 - Spans are too uneven if neither is empty, one has at least the size in hashes, and every hash of the other is above the largest of that one's smallest hashes.
 - All three parts are exact if each span has fewer hashes than the size. Otherwise only an empty span's two parts are, and the other's own part is then its count, with that count's error.
-- A part that isn't exact has an error of at least 1, even if it reads 0. At the default size, the truth is within twice that at least 90% of the time, apart from the open question.
+- A part that isn't exact has an error of at least 1, even if it reads 0. At the default size, the truth is within twice that at least 90% of the time. That doesn't bind the other's own part against an empty span, which keeps its count's error.
