@@ -120,6 +120,16 @@ pub CompareError is Shown {
   }
 }
 
+// A raise gives up the spans that aren't counted exactly, and that would be every one. It takes
+// `size` hashes at the very last Moment that there is.
+pub type ResizeError = no_span_left
+
+pub ResizeError is Shown {
+  fn text(self) -> Text {
+    "the summary counts no span exactly, so raising its size would leave none"
+  }
+}
+
 pub type DecodeError = damaged | different_secret
 
 pub DecodeError is Shown {
@@ -277,6 +287,25 @@ pub fn Summary.forget_before(edit self, moment: Moment) {
   claim @history == old @history and @has_settings_of(old self)
 
   @retained_since = max(@retained_since, moment)
+}
+
+// Changes the size, up or down. Lowering it keeps every span. Raising it can't bring back hashes
+// that were dropped, so it forgets the spans that aren't counted exactly, and `retained_since` then
+// says where the rest start. A failure changes nothing.
+pub fn Summary.resize(edit self, size: SketchSize) fails ResizeError {
+  // The waiting batch may show that nothing was dropped yet, but a decoded copy couldn't tell. So
+  // only the useful sightings decide what's kept.
+  useful = @sightings()
+  var since = @retained_since
+  if size > @size and ranking.latest_full_start(useful, @size) is some(start) {
+    if start == latest_moment { fail :no_span_left }
+    since = start + 1us
+  }
+
+  @settled = ranking.compact(useful, [], since, size)
+  @pending = []
+  @retained_since = since
+  @size = size
 }
 
 fn Summary.settle(edit self) {

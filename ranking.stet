@@ -108,6 +108,15 @@ fn prune(ordered: [Sighting], since: Moment, size: SketchSize) -> List<Sighting>
   kept
 }
 
+// Returns the start of the shortest span that has `size` of the sightings, or none if there are
+// fewer. No later sighting can have been outranked that many times.
+pub fn latest_full_start(sightings: [Sighting], size: SketchSize) -> Moment? {
+  var newest = Heap<Moment>()
+  for sighting in sightings { _ = admit(edit newest, sighting.at, size) }
+  if newest.size < size { return none }
+  newest.peek()
+}
+
 // Adds a time to a heap of the `size` newest ones. Returns false if that many are already as new.
 fn admit(edit newest: Heap<Moment>, at: Moment, size: SketchSize) -> Bool {
   proved require is_heap(newest.items(), is_older), newest.size <= size

@@ -24,3 +24,10 @@ test "just the useful hashes are kept" (first: List<SmallSighting>, later: List<
 }
 
 expect prune([seen(1, 4), seen(2, 5), seen(3, 6)], second(5), 3) == [seen(2, 5), seen(3, 6)]
+
+test "a span is full from its third newest sighting back, and ties each count" {
+  expect latest_full_start([seen(1, 9), seen(2, 4)], 3) is none
+  expect latest_full_start([seen(1, 9), seen(2, 4), seen(3, 6)], 3) == second(4)
+  expect latest_full_start([seen(1, 2), seen(2, 9), seen(3, 4), seen(4, 9)], 3) == second(4)
+  expect latest_full_start([seen(1, 2), seen(2, 9), seen(3, 9), seen(4, 9)], 3) == second(9)
+}

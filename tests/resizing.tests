@@ -1,0 +1,184 @@
+// Changes of size, as an operator's program in another package would make them.
+import distinctsince { Forgotten, ResizeError, Sighting, Summary, default_size }
+
+const midnight = Moment.from_seconds(1_799_280_000)  // The start of 7 January 2027.
+
+fn at(hour: Int, minute: Int) -> Moment { midnight + hour * 1h + minute * 1m }
+
+// Clients come one at a time from 11:00, and 50,000 of them take an hour.
+fn arrival(client: Int) -> Moment { at(11, 0) + client * 72ms }
+
+fn see_clients(edit summary: Summary, from: Int, to: Int) {
+  for n in from..to { summary.add("client {n}", arrival(n)) }
+}
+
+fn saw_clients(from: Int, to: Int, size: Int = default_size) -> Summary {
+  var summary = Summary.new("secret", size)
+  see_clients(edit summary, from, to)
+  summary
+}
+
+fn sent(summary: Summary) -> Summary { Summary.decode(summary.encode(), "secret") }
+
+fn expect_same_answers(found: Summary, expected: Summary) {
+  expect found.size == expected.size and found.retained_since == expected.retained_since
+  expect found.sightings() == expected.sightings()
+  expect found.encode() == expected.encode()
+  for minute in 0..75 {
+    since = max(at(11, minute), expected.retained_since)
+    expect found.count_since(since) == expected.count_since(since)
+  }
+
+  for count in [1, 255, 256, 1024, 5000, 40_000, 1_000_000] {
+    expect found.look_back_for(count) == expected.look_back_for(count)
+  }
+}
+
+test "a raised summary carries on, and counts exactly up to its new size" {
+  var summary = Summary.new("secret")
+  for (client, minute) in [("ann", 10), ("bo", 30), ("cy", 50)] {
+    summary.add(client, at(11, minute))
+  }
+
+  summary.resize(4096)
+  expect summary.size == 4096 and sent(summary).size == 4096
+  expect "{summary.count_since(at(11, 0))}" == "exactly 3"
+  expect "{summary.count_since(at(11, 30))}" == "exactly 2"
+
+  for n in 0..3000 { summary.add("client {n}", at(11, 55)) }
+  expect "{summary.count_since(at(11, 0))}" == "exactly 3,003"
+}
+
+test "a lowered summary drops just the hashes that its new size has no use for" {
+  var summary = Summary.new("secret", 6)
+  for index, hash in [50, 10, 20, 30, 40] { summary.add_hash(hash, at(11, 10 * index)) }
+  expect "{summary.count_since(at(11, 0))}" == "exactly 5"
+
+  summary.resize(3)
+  expect summary.smallest_hashes(at(11, 0)) == [10, 20, 30]
+  expect not summary.count_since(at(11, 0)).is_exact
+  expect summary.smallest_hashes(at(11, 20)) == [20, 30, 40]
+  expect "{summary.count_since(at(11, 30))}" == "exactly 2"
+  expect summary.sightings() == [10, 20, 30, 40].map(hash => Sighting { hash, at: at(11, hash) })
+}
+
+test "a lowered summary is like one that had that size all along" {
+  var lowered = saw_clients(0, 50_000), small = saw_clients(0, 50_000, 256)
+  lowered.resize(256)
+  expect_same_answers(lowered, small)
+
+  see_clients(edit lowered, 50_000, 60_000)
+  see_clients(edit small, 50_000, 60_000)
+  expect_same_answers(lowered, small)
+}
+
+test "a smaller server is merged once the collector is lowered, or the server is raised" {
+  var collector = Summary.new("secret"), server = saw_clients(0, 100, 256)
+  expect collector.merge(server) fails :smaller_size
+
+  if each(false, true) { collector.resize(256) } else { server.resize(1024) }
+  collector.merge(server)
+  expect "{collector.count_since(at(11, 0))}" == "exactly 100"
+}
+
+test "what was forgotten stays forgotten" {
+  var summary = Summary.new("secret")
+  summary.add("ann", at(11, 10))
+  summary.add("bo", at(11, 40))
+  summary.forget_before(at(11, 30))
+
+  summary.resize(each(3, 2048))
+  expect summary.count_since(at(11, 0)) fails Forgotten { retained_since: at(11, 30) }
+  expect "{summary.count_since(at(11, 30))}" == "exactly 1"
+}
+
+test "the size that a summary already has changes nothing" {
+  before = saw_clients(0, 50_000)
+  var summary = copy before
+  summary.resize(1024)
+  expect_same_answers(summary, before)
+}
+
+test "raised summaries are compared at their new size, also after they're sent" {
+  var first = saw_clients(0, 1000), second = saw_clients(1500, 2500)
+  first.resize(4096)
+  second.resize(4096)
+  see_clients(edit first, 1000, 2000)
+  see_clients(edit second, 2500, 3500)
+  if each(false, true) { first = sent(first) }
+  if each(false, true) { second = sent(second) }
+
+  found = first.compare_spans(at(11, 0), second, at(11, 0))
+  expect "{found.shared}" == "exactly 500"
+  expect "{found.first_only}" == "exactly 1,500" and "{found.second_only}" == "exactly 1,500"
+}
+
+test "a raise refuses the spans that may have lost hashes, and never undercounts them" {
+  var summary = saw_clients(0, 50_000)
+  summary.resize(4096)
+
+  start = arrival(50_000 - 1024) + 1us
+  expect summary.count_since(each(at(11, 0), start - 1us)) fails Forgotten { retained_since: start }
+  expect "{summary.count_since(start)}" == "exactly 1,023"
+  expect summary.look_back_for(1024) is none
+}
+
+test "from the start of what a raise keeps, a summary is like one that had that size all along" {
+  var raised = saw_clients(0, 50_000), large = saw_clients(0, 60_000, 4096)
+  raised.resize(4096)
+  see_clients(edit raised, 50_000, 60_000)
+  large.forget_before(raised.retained_since)
+  expect_same_answers(raised, large)
+}
+
+test "a raise gives up nothing until there are as many clients as the size, sent or not" {
+  var under = saw_clients(0, 1023), full = saw_clients(0, 1024)
+  if each(false, true) {
+    under = sent(under)
+    full = sent(full)
+  }
+
+  under.resize(1025)
+  full.resize(1025)
+  expect under.retained_since == Summary.new("secret").retained_since
+  expect full.retained_since == arrival(0) + 1us
+}
+
+test "a raise gives up the whole of a moment that has as many clients as the size" {
+  var summary = Summary.new("secret")
+  for n in 0..2000 { summary.add("client {n}", at(11, 0)) }
+  summary.resize(4096)
+  expect summary.count_since(at(11, 0)) fails Forgotten { retained_since: at(11, 0) + 1us }
+  expect summary.sightings().is_empty()
+}
+
+test "lowering a size and raising it again doesn't pass off what's left as exact" {
+  var summary = saw_clients(0, 1000)
+  summary.resize(256)
+  summary.resize(1024)
+  expect summary.count_since(at(11, 0)) fails Forgotten { retained_since: arrival(744) + 1us }
+}
+
+test "a raise is refused if even the span of the very last moment may have lost hashes" {
+  last = midnight + Duration.from_seconds(Int.max_value())
+  var summary = Summary.new("secret", 4)
+  for hash in [1, 2, 3] { summary.add_hash(hash, last) }
+  summary.add_hash(4, last - 1us)
+  summary.resize(5)
+  expect summary.retained_since == last and "{summary.count_since(last)}" == "exactly 3"
+
+  for hash in [4, 5, 6] { summary.add_hash(hash, last) }
+  before = summary.encode()
+  expect summary.resize(8) fails :no_span_left
+  expect summary.encode() == before
+  expect summary.resize(each(3, 5)) succeeds
+  expect "{ResizeError.no_span_left}"
+    == "the summary counts no span exactly, so raising its size would leave none"
+}
+
+test "a size may be as large as a new summary's" {
+  var summary = saw_clients(0, 100)
+  summary.resize(Int.max_value())
+  expect sent(summary).size == Int.max_value()
+  expect "{summary.count_since(at(11, 0))}" == "exactly 100"
+}
