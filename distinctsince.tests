@@ -1,7 +1,9 @@
 import codec
 import crc
 import random
-import ./model { Limits, SmallHash, SmallSighting, SmallTime, Span, second, seen, widened }
+import ./model {
+  Limits, SmallHash, SmallSighting, SmallSize, SmallTime, Span, second, seen, widened,
+}
 
 fn summary_of(sightings: [Sighting], size: SketchSize = 3) -> Summary {
   var summary = Summary.new("secret", size)
@@ -305,11 +307,12 @@ type Step =
   | merge(Peer)
   | merge_with_limits(Peer, Limits)
   | forget_before(SmallTime)
+  | resize(SmallSize)
   | settle
   | send
 
 test "a summary agrees with one that remembers everything" (steps: List<Step>) {
-  size = each(3, 5)
+  var size: SketchSize = each(3, 5)
   var summary = Summary.new("secret", size), history = List<Sighting>(), retained = earliest_moment
   for step in steps {
     match step {
@@ -334,12 +337,17 @@ test "a summary agrees with one that remembers everything" (steps: List<Step>) {
         summary.forget_before(second(at))
         retained = max(retained, second(at))
       }
+      :resize(new_size) => {
+        summary.resize(new_size)
+        retained = model.start_after_resize(history, retained, size, new_size)
+        size = new_size
+      }
       :settle => summary.settle()
       :send => summary = Summary.decode(summary.encode(), "secret")
     }
 
     history.retain(sighting => sighting.at >= retained)
-    expect summary.retained_since == retained
+    expect summary.size == size and summary.retained_since == retained
     expect_agreement(summary, history, List.filled_by(9, second))
   }
 }
@@ -406,6 +414,18 @@ test "a comparison agrees with one that remembers everything" (a: DrawnSpan, b: 
   expect_comparison(a.summary(size), a.model(), b.summary(size), b.model())
 }
 
+test "a comparison still agrees after a change of size" (
+  a: DrawnSpan,
+  b: DrawnSpan,
+  size: SmallSize,
+) {
+  var resized = a.summary(4), span = a.model()
+  span.retained_since =
+    model.start_after_resize(span.history, span.retained_since, resized.size, size)
+  resized.resize(size)
+  expect_comparison(resized, span, b.summary(6), b.model())
+}
+
 test "a comparison still agrees after many batches, wherever the two spans start" {
   var rng = random.new(each(0..3)), histories = [List<Sighting>(), List<Sighting>()]
   for n in 0..600 {
@@ -464,6 +484,24 @@ test "it still agrees after many batches of late and repeated items" {
   }
 
   expect_agreement(summary, history, List.filled_by(172, n => second(n - 20)))
+}
+
+test "it still agrees as its size goes up and down between batches" {
+  var rng = random.new(each(0..3)), summary = Summary.new("secret", 16), history = List<Sighting>()
+  for round in 0..8 {
+    for n in 0..100 {
+      sighting = seen(rng.below(256) << 55, round * 25 + n / 4 - rng.below(20))
+      summary.add_hash(sighting.hash, sighting.at)
+      history.push(sighting)
+    }
+
+    size = 3 + rng.below(40)
+    retained = model.start_after_resize(history, summary.retained_since, summary.size, size)
+    summary.resize(size)
+    history.retain(sighting => sighting.at >= retained)
+    expect summary.size == size and summary.retained_since == retained
+    expect_agreement(summary, history, List.filled_by(44, n => second(5 * n - 20)))
+  }
 }
 
 test "by default, up to 1,023 items are counted exactly, and more to about 3%" {

@@ -9,6 +9,7 @@ pub fn seen(hash: Hash, at: Int) -> Sighting { Sighting { hash, at: second(at) }
 // With few hashes and few times, generated sightings often repeat and tie.
 pub type SmallHash = Int where 0 <= it < 16
 pub type SmallTime = Int where 0 <= it < 8
+pub type SmallSize = Int where 3 <= it < 8
 pub data SmallSighting { hash: SmallHash, at: SmallTime }
 
 pub fn widened(sightings: [SmallSighting]) -> List<Sighting> {
@@ -33,6 +34,19 @@ pub fn useful(history: [Sighting], size: Size) -> List<Sighting> {
   var hashes = Set<Hash>()
   for each in history { hashes.extend(fresh_sketch(history, each.at, size)) }
   hashes.keys().sorted().map(hash => Sighting { hash, at: last_seen[hash] })
+}
+
+// Where the retained span starts after a change of size. A raise keeps just the spans that were
+// counted exactly.
+pub fn start_after_resize(
+  history: [Sighting],
+  start: Moment,
+  size: Size,
+  new_size: Size,
+) -> Moment {
+  if new_size <= size { return start }
+  inexact = history.filter(each => distinct_since(history, each.at).size >= size)
+  (inexact.map(each => each.at + 1us) + [start]).max() else panic("it has the start")
 }
 
 pub data Limits { earliest: SmallTime?, latest: SmallTime? }
