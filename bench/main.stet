@@ -38,10 +38,26 @@ fn main() {
     reach = summary.look_back_for(100_000) else panic("there are far more")
     Console.print("  look_back_for: {Clock.monotonic() - timer} (back {end - reach.since})")
 
+    time_resizing(summary)
+
     timer = Clock.monotonic()
     encoded = summary.encode()
     summary.merge(Summary.decode(encoded, "secret"))
     Console.print("  encode, decode and merge: {Clock.monotonic() - timer}")
     Console.print("  {summary.sightings().size} hashes in {encoded.size} bytes")
+  }
+}
+
+// Sets a change of size against a merge. Each is done to a copy, which isn't timed.
+fn time_resizing(summary: Summary) {
+  var merged = copy summary, timer = Clock.monotonic()
+  merged.merge(summary)
+  Console.print("  merge: {Clock.monotonic() - timer}")
+
+  for size in [summary.size / 4, summary.size * 4] {
+    var resized = copy summary
+    timer = Clock.monotonic()
+    resized.resize(size)
+    Console.print("  resize to {resized.size}: {Clock.monotonic() - timer}")
   }
 }

@@ -34,6 +34,8 @@ fn check_size(size: Int) {
   received = Summary.decode(encoded, secret)
   check_limits(east, received, whole, start)
   check_comparison(east, received, start)
+  check_lowering(whole, start)
+  check_raising(whole, start)
   east.merge(received)
   check(east.sightings() == whole.sightings(), "a merge differs from seeing it all, at {size}")
 
@@ -68,6 +70,23 @@ fn check_comparison(east: Summary, west: Summary, start: Moment) {
     total = found.shared.count + own.count
     check(total == server.count_since(since).count, "the parts add up to {total}, at {east.size}")
   }
+}
+
+fn check_lowering(take whole: Summary, start: Moment) {
+  var small = Summary.new(secret, 256)
+  for n in 0..item_count { small.add(u64(n).le_bytes(), start + n * step) }
+  whole.resize(256)
+  check(whole.encode() == small.encode(), "a lowered summary differs from one that began small")
+}
+
+// What's left after a raise is the last items, one fewer than the old size.
+fn check_raising(take whole: Summary, start: Moment) {
+  last_lost = item_count - whole.size
+  var large = Summary.new(secret, 4 * whole.size)
+  large.forget_before(start + last_lost * step + 1us)
+  for n in last_lost..item_count { large.add(u64(n).le_bytes(), start + n * step) }
+  whole.resize(large.size)
+  check(whole.encode() == large.encode(), "a raised summary differs from one that began large")
 }
 
 // West saw the very last item, so a microsecond in the latest limit decides its merge.

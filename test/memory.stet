@@ -17,6 +17,7 @@ fn main() {
   // The runtime keeps count of a task's memory if it has a limit.
   tasks.isolated(limits: tasks.Limits { memory: 1 << 30 }, () => {
     check_a_quiet_spell()
+    check_lowering()
     for size in [3, 1024, 16_384] {
       for seed in 0..4 { check_any_past(size, seed) }
     }
@@ -32,6 +33,17 @@ fn check_a_quiet_spell() {
   summary.forget_before(start + 1h)
   for _ in 0..500_000 { summary.add("ann", start + 1h) }
   check_held(summary, at_first)
+}
+
+// A change of size is a batch, so the memory is back at once.
+fn check_lowering() {
+  at_first = memory_left()
+  var summary = Summary.new("secret", 65_536)
+  for n in 0..500_000 { summary.add(u64(n).le_bytes(), start + n * 1ms) }
+  for size in [16_384, 256, 3] {
+    summary.resize(size)
+    check_held(summary, at_first)
+  }
 }
 
 // Whatever a summary went through, after its next batch its memory depends only on what's useful.
