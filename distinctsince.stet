@@ -16,7 +16,7 @@ must terminate
 import ./estimates
 import ./hashing { Hasher, fingerprint_of, hash_of }
 import ./overlaps
-import ./ranking { covers, is_ordered, is_sketch, rank }
+import ./ranking { covers, is_ordered, is_sketch, rank, sightings_since }
 import ./snapshots { Snapshot }
 
 pub type Comparison = overlaps.Comparison
@@ -293,6 +293,28 @@ pub fn Summary.forget_before(edit self, moment: Moment) {
 // that were dropped, so it forgets the spans that aren't counted exactly, and `retained_since` then
 // says where the rest start. A failure changes nothing.
 pub fn Summary.resize(edit self, size: SketchSize) fails ResizeError {
+  claim if fails { identical(self, old self) }
+  claim if succeeds {
+    @size == size and @has_secret_of(old self) and @history == old @history
+  }
+
+  // It's a batch, so nothing that's forgotten stays in memory.
+  claim if succeeds {
+    @pending.is_empty() and every each in @settled { each.at >= @retained_since }
+  }
+
+  // Only a raise gives up a span, and only one that's full. resizing.stet says so in terms of
+  // counts.
+  claim fails
+    == (size > old @size and sightings_since((old self).sightings(), latest_moment) >= old @size)
+  claim if succeeds {
+    every since: Moment {
+      (since >= @retained_since)
+        == (since >= old @retained_since
+          and (size <= old @size or sightings_since((old self).sightings(), since) < old @size))
+    }
+  }
+
   // The waiting batch may show that nothing was dropped yet, but a decoded copy couldn't tell. So
   // only the useful sightings decide what's kept.
   useful = @sightings()
@@ -302,7 +324,10 @@ pub fn Summary.resize(edit self, size: SketchSize) fails ResizeError {
     since = start + 1us
   }
 
-  @settled = ranking.compact(useful, [], since, size)
+  kept = ranking.compact(useful, [], since, size)
+  proof covers_at_new_size(self, useful, kept, since, size)
+
+  @settled = kept
   @pending = []
   @retained_since = since
   @size = size

@@ -111,8 +111,20 @@ fn prune(ordered: [Sighting], since: Moment, size: SketchSize) -> List<Sighting>
 // Returns the start of the shortest span that has `size` of the sightings, or none if there are
 // fewer. No later sighting can have been outranked that many times.
 pub fn latest_full_start(sightings: [Sighting], size: SketchSize) -> Moment? {
+  claim every since: Moment {
+    (sightings_since(sightings, since) >= size) == (result is some(start) and since <= start)
+  }
+
   var newest = Heap<Moment>()
-  for sighting in sightings { _ = admit(edit newest, sighting.at, size) }
+  for index, sighting in sightings {
+    invariant is_heap(newest.items(), is_older) and newest.size <= size
+    invariant every start: Moment {
+      times_since(newest.items(), start) == min(size, sightings_since(sightings[..index], start))
+    }
+
+    _ = admit(edit newest, sighting.at, size)
+  }
+
   if newest.size < size { return none }
   newest.peek()
 }

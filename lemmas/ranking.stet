@@ -2,7 +2,7 @@ part of ranking
 
 spec fn times_since(times: [Moment], since: Moment) -> Int { times.count(at => at >= since) }
 
-spec fn sightings_since(sightings: [Sighting], since: Moment) -> Int {
+pub spec fn sightings_since(sightings: [Sighting], since: Moment) -> Int {
   sightings.count(each => each.at >= since)
 }
 

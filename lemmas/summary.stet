@@ -14,6 +14,28 @@ proof fn covers_history(summary: Summary, kept: [Sighting], since: Moment, size:
   }
 }
 
+// What was outranked at the old size still is at a smaller one. For a larger one that needn't be
+// so, but nothing was outranked in a span that isn't full.
+proof fn covers_at_new_size(
+  summary: Summary,
+  useful: [Sighting],
+  kept: [Sighting],
+  since: Moment,
+  size: SketchSize,
+) {
+  require is_ordered(useful), size <= summary.size or sightings_since(useful, since) < summary.size
+  require every each in summary.history { each.at < since or covers(useful, each, summary.size) }
+  require every each in useful { each.at < since or covers(kept, each, size) }
+  claim every each in summary.history { each.at < since or covers(kept, each, size) }
+
+  prove every each in summary.history {
+    if each.at >= since { covers(kept, each, size) }
+  } by {
+    prove rank(useful, each.hash, each.at) <= sightings_since(useful, since)
+    ranking.stays_covered(useful, kept, each, size)
+  }
+}
+
 // A sketch of the sightings that a summary holds is a sketch of all that it has seen.
 proof fn sketches_history(summary: Summary, hashes: [Hash], since: Moment, size: SketchSize) {
   require since >= summary.retained_since, size <= summary.size
