@@ -1,12 +1,16 @@
 // The package's laws about several calls or several summaries. This file is only here for its
 // proofs. A summary's `history` is every sighting that it was given, in the order that they came.
-part comparing, twins, lemmas/twins
+part comparing, resizing, twins, lemmas/twins
 
-import ./distinctsince { Comparison, Hash, LimitError, MergeError, Sighting, Summary }
+import ./distinctsince {
+  Comparison, Hash, LimitError, MergeError, ResizeError, Sighting, SketchSize, Summary,
+}
 import ./estimates
 import ./hashing { fingerprint_of }
 import ./overlaps { has_sound_error, in_both, is_out_of_reach }
-import ./ranking { accounts_for, covers, is_rising, is_sketch, no_higher, was_seen }
+import ./ranking {
+  accounts_for, covers, is_rising, is_sketch, no_higher, sightings_since, was_seen,
+}
 import ./snapshots
 
 // Each hash that one summary saw in its span, the other saw in its own.

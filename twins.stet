@@ -43,6 +43,11 @@ pub proof fn twins_count_alike(a: Summary, b: Summary, since: Moment) {
   }
 }
 
+pub proof fn twins_encode_alike(a: Summary, b: Summary) {
+  require are_twins(a, b)
+  claim a.encode() == b.encode()
+}
+
 pub proof fn twins_look_back_alike(a: Summary, b: Summary, count: Int) {
   require are_twins(a, b), can_count(a), can_count(b), count >= 1
   claim identical(a.look_back_for(count), b.look_back_for(count))
@@ -95,6 +100,29 @@ pub fn forgetting_keeps_twins(edit a: Summary, edit b: Summary, moment: Moment) 
     inherits(old b, old a, a)
     same_sightings(a, b)
   }
+}
+
+// Returns whether both changes were refused, or neither.
+pub fn resizing_keeps_twins(edit a: Summary, edit b: Summary, size: SketchSize) -> Bool {
+  proved require are_twins(a, b)
+  claim result
+  claim if can_list(a) and can_list(b) { are_twins(a, b) }
+
+  is_a_resized = try_resize(edit a, size)
+  is_b_resized = try_resize(edit b, size)
+  proof if is_a_resized and can_list(a) and can_list(b) {
+    prove a.retained_since == b.retained_since
+    inherits_when_resized(old a, old b, b)
+    inherits_when_resized(old b, old a, a)
+    same_sightings(a, b)
+  }
+
+  is_a_resized == is_b_resized
+}
+
+fn try_resize(edit summary: Summary, size: SketchSize) -> Bool {
+  summary.resize(size) catch _ { return false }
+  true
 }
 
 pub fn merging_keeps_twins(edit a: Summary, edit b: Summary, into_a: Summary, into_b: Summary)

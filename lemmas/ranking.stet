@@ -144,3 +144,22 @@ pub proof fn outranked_by_all(kept: [Sighting], sighting: Sighting, hashes: [Has
     pigeonhole(hashes, hash => hash, better.map(each => each.hash))
   }
 }
+
+// A span's sketch is full just when that many of the sightings that are kept are in the span.
+pub proof fn is_full_with_its_span(hashes: [Hash], kept: [Sighting], since: Moment, size: Int) {
+  require is_ordered(kept), is_rising(hashes), hashes.size <= size
+  require every each in kept { each.at < since or accounts_for(hashes, each.hash, size) }
+  require every hash in hashes { covers(kept, Sighting { hash, at: since }, size) }
+  claim (hashes.size == size) == (sightings_since(kept, since) >= size)
+
+  in_span = kept.filter(each => each.at >= since)
+  if hashes.size < size {
+    pigeonhole(in_span, each => each.hash, hashes)
+  } else if in_span.size < size {
+    prove every hash in hashes { was_seen(kept, hash, since) } by {
+      prove rank(kept, hash, since) <= in_span.size
+    }
+
+    pigeonhole(hashes, hash => hash, in_span.map(each => each.hash))
+  }
+}

@@ -1,0 +1,76 @@
+part of proved
+
+// The laws of changing a size. A change keeps the summary's history, so all the other laws go on to
+// hold for everything that it saw before, at its new size.
+
+pub fn new_size_is_sent(edit summary: Summary, size: SketchSize, secret: [u8]) fails ResizeError {
+  proved require summary.has_secret(secret)
+  claim if succeeds {
+    summary.size == size
+      and Summary.decode(summary.encode(), secret) returns received
+      and received.size == size
+  }
+
+  summary.resize(size)
+}
+
+// Twins give the same answers, then and later.
+pub fn same_size_changes_nothing(edit summary: Summary) fails ResizeError {
+  claim succeeds
+  claim if can_list(old summary) and can_list(summary) { are_twins(summary, old summary) }
+
+  summary.resize(summary.size)
+  proof if can_list(old summary) and can_list(summary) {
+    same_past_makes_twins(summary, old summary)
+  }
+}
+
+pub fn lowering_keeps_every_span(edit summary: Summary, size: SketchSize) fails ResizeError {
+  proved require size <= summary.size
+  claim succeeds and summary.retained_since == (old summary).retained_since
+
+  summary.resize(size)
+}
+
+// A raise keeps just the spans that were counted exactly, and they have the same counts. It fails
+// just when there are none.
+pub fn raising_keeps_exact_spans(edit summary: Summary, size: SketchSize, since: Moment)
+    fails ResizeError {
+  proved require size > summary.size, can_list(summary), can_count(summary)
+  spec was_exact = (old summary).count_since(since) returns before and before.is_exact
+
+  claim if was_exact { succeeds }
+  claim if succeeds { (since >= summary.retained_since) == was_exact }
+  claim if succeeds and summary.count_since(since) returns after {
+    identical(after, (old summary).count_since(since))
+  }
+
+  proof if since >= summary.retained_since { exact_unless_full(summary, since) }
+  summary.resize(size)
+  proof if since >= summary.retained_since
+      and summary.smallest_hashes(since) returns after
+      and (old summary).smallest_hashes(since) returns before {
+    same_sketch(after, before, size)
+  }
+}
+
+// However they came by their size, summaries that saw the same in the span that they retain are
+// twins.
+pub proof fn same_past_makes_twins(a: Summary, b: Summary) {
+  require a.has_settings_of(b), a.retained_since == b.retained_since, can_list(a), can_list(b)
+  require every each in a.history { each.at < a.retained_since or b.history.has(each) }
+  require every each in b.history { each.at < a.retained_since or a.history.has(each) }
+  claim are_twins(a, b)
+
+  same_sightings(a, b)
+}
+
+proof fn exact_unless_full(summary: Summary, since: Moment) {
+  require since >= summary.retained_since, can_list(summary)
+  claim summary.count_since(since).is_exact
+    == (sightings_since(summary.sightings(), since) < summary.size)
+
+  if summary.smallest_hashes(since) returns hashes {
+    ranking.is_full_with_its_span(hashes, summary.sightings(), since, summary.size)
+  }
+}
