@@ -117,7 +117,6 @@ pub fn latest_full_start(sightings: [Sighting], size: SketchSize) -> Moment? {
 
   var newest = Heap<Moment>()
   for index, sighting in sightings {
-    invariant is_heap(newest.items(), is_older) and newest.size <= size
     invariant every start: Moment {
       times_since(newest.items(), start) == min(size, sightings_since(sightings[..index], start))
     }

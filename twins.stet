@@ -110,13 +110,6 @@ pub fn resizing_keeps_twins(edit a: Summary, edit b: Summary, size: SketchSize) 
 
   is_a_resized = try_resize(edit a, size)
   is_b_resized = try_resize(edit b, size)
-  proof if is_a_resized and can_list(a) and can_list(b) {
-    prove a.retained_since == b.retained_since
-    inherits_when_resized(old a, old b, b)
-    inherits_when_resized(old b, old a, a)
-    same_sightings(a, b)
-  }
-
   is_a_resized == is_b_resized
 }
 

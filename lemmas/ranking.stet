@@ -156,10 +156,7 @@ pub proof fn is_full_with_its_span(hashes: [Hash], kept: [Sighting], since: Mome
   if hashes.size < size {
     pigeonhole(in_span, each => each.hash, hashes)
   } else if in_span.size < size {
-    prove every hash in hashes { was_seen(kept, hash, since) } by {
-      prove rank(kept, hash, since) <= in_span.size
-    }
-
+    prove every hash in hashes { was_seen(kept, hash, since) }
     pigeonhole(hashes, hash => hash, in_span.map(each => each.hash))
   }
 }

@@ -31,7 +31,6 @@ proof fn covers_at_new_size(
   prove every each in summary.history {
     if each.at >= since { covers(kept, each, size) }
   } by {
-    prove rank(useful, each.hash, each.at) <= sightings_since(useful, since)
     ranking.stays_covered(useful, kept, each, size)
   }
 }

@@ -33,26 +33,6 @@ proof fn inherits(a: Summary, b: Summary, heir: Summary) {
   }
 }
 
-// What one twin is resized to covers all the useful sightings of the other.
-proof fn inherits_when_resized(a: Summary, b: Summary, heir: Summary) {
-  require are_twins(a, b),
-    can_list(heir),
-    heir.retained_since >= b.retained_since,
-    heir.history == b.history
-  require heir.size <= b.size or sightings_since(b.sightings(), heir.retained_since) < b.size
-  claim every each in a.history {
-    each.at < heir.retained_since or covers(heir.sightings(), each, heir.size)
-  }
-
-  prove every each in a.history {
-    if each.at >= heir.retained_since { covers(heir.sightings(), each, heir.size) }
-  } by {
-    prove ranking.rank(b.sightings(), each.hash, each.at)
-      <= sightings_since(b.sightings(), heir.retained_since)
-    ranking.stays_covered(b.sightings(), heir.sightings(), each, heir.size)
-  }
-}
-
 // The sketch of one twin, at its size or a smaller one, accounts for all that the other saw.
 proof fn accounts_for_twin(a: Summary, b: Summary, since: Moment, hashes: [Hash], size: Int) {
   require are_twins(a, b), since >= a.retained_since, 3 <= size <= a.size
