@@ -39,6 +39,7 @@ demo/main.stet does the same with an hour of traffic, where a count reads `about
 | `look_back_for(count)` | Returns the latest moment, `since`, whose count is at least this, and its `estimate`. It's none if no retained span has that many. The count has to be at least 1. |
 | `compare_spans(moment, other, other_moment)` | Returns a `Comparison` of this summary's span with the other's, which has an `Estimate` for each of `shared`, `first_only` and `second_only`. See below. |
 | `forget_before(moment)` | Gives up older sightings. From then on, asking about a span that starts before `retained_since` fails with `Forgotten`. |
+| `resize(size)` | Changes the size, up or down. **Raising it forgets the spans that weren't counted exactly.** See below. |
 | `merge(other)` | Takes in another summary, and retains the spans that both did. It fails if the other has a different secret or a smaller size. |
 | `merge_with_limits(other, earliest = none, latest = none)` | Does the same, but also fails if the other is outside either limit. See below. |
 | `encode()`, `Summary.decode(bytes, secret)` | Write and read the bytes to send or save. Decoding fails if they're damaged or the secret is wrong. They aren't signed, so only take them from servers that you trust. |
@@ -113,7 +114,7 @@ The whole summary is taken or refused, and no time is altered. The limits hold f
 The limits don't notice a clock that's slow, or one that's wrong by less than they allow. Nor do they check the times that you add yourself, or that your summary already has.
 
 ## What a caller has to check
-- **Numbers that an operator types.** A count below 1 for `look_back_for`, or a size below 3, is a panic.
+- **Numbers that an operator types.** A count below 1 for `look_back_for`, or a size below 3 for `new` or `resize`, is a panic.
 - **Who sees the counts.** Someone who can add items and watch the count learns which have small hashes, even without the secret. Sending just those again inflates a later count. Someone who can compare a summary with one of their own choosing may learn whether it saw a certain item.
 
 ## Choosing a size
@@ -129,17 +130,42 @@ After n different items, about `size * (1 + ln(n / size))` hashes are useful, so
 
 The time for `add` is an average. Most calls only append, and the one that finds a batch full goes through the whole summary.
 
-Memory is freed a batch at a time. So an idle summary may keep it until its next batch or merge, even if it has forgotten everything.
+Memory is freed a batch at a time. So an idle summary may keep it until its next batch, merge or change of size, even if it has forgotten everything.
+
+## Changing a size
+`summary.resize(4096)` changes the size in place, and doesn't need the secret. For every span that it retains, the summary then answers as one that had that size all along, so an estimate may move either way. What was forgotten stays forgotten, and the size that it already has changes no answer. A change takes about as long as one merge, which is 0.5 to 0.7 ms for 20 million items at the default size.
+
+**Lowering** keeps every span, and gives back the memory at once.
+
+**Raising keeps just the spans that were counted exactly,** which are those with fewer hashes than the old size. A longer span may already have lost hashes that the new size needs, so it's refused as `Forgotten`, and never undercounted. `retained_since` then says where the rest start, and the longer spans fill up again as time passes. So a busy summary that's raised from 1,024 keeps at most its last 1,023 clients, and lowering a size can't be undone. If as many hashes as the size have times in the future, the retained span will start in the future too. If they're at the very last `Moment` that there is, no span could be kept, so the raise fails with the `ResizeError` `:no_span_left` and changes nothing.
+
+### A collector and its servers
+A merge is refused if the other summary is smaller, so a collector must never be larger than any of its servers.
+
+- **To lower the size, change the collector first,** and then the servers.
+- **To raise it, change every server first.** Change the collector last, once it has merged all that they sent at the old size.
+
+A merge retains only the spans that both summaries did. So the spans that one raised server gave up are lost to its collector too, for good, or with an `earliest` limit that server is refused as `:forgot_too_much`. To keep the last hour throughout, raise a copy instead:
+
+```stet
+var larger = copy live
+larger.resize(4096)
+
+// Give both all that arrives, and go on asking and sending `live`, until the copy has the last hour.
+if larger.retained_since <= now - 1h { live = larger }
+```
+
+Do that on every server, and when they've all switched, on the collector.
 
 ## What's proved
-These hold at every size, after any adds, merges and forgetting, in any order. proved.stet, comparing.stet and twins.stet have the laws that compare summaries.
+These hold at every size, after any adds, merges, forgetting and changes of size, in any order. proved.stet, comparing.stet, resizing.stet and twins.stet have the laws that compare summaries.
 
 **Counting**
 - For any retained span, the smallest hashes are those of a fresh sketch built on that span alone.
 - A count is marked exact just when the span has fewer distinct hashes than the size, and it's then the number of those hashes.
 - Any other count is `(size - 1) / u`, to the nearest item but at least the size, where the span's smallest hashes reach a fraction u of the way up their range. Its stated error is finite and at least 1.
 - Seeing an item again only ever moves its time forward: `sightings` gives each hash the latest time that it was seen.
-- Looking further back, or seeing more, never lowers a span's count.
+- At one size, looking further back or seeing more never lowers a span's count.
 - `look_back_for` finds the latest moment that reaches the count, and none only if no retained moment does.
 - A query is refused just when its span starts before `retained_since`, and the failure gives that moment.
 - An item's hash is the top 63 bits of SipHash-2-4 of the whole item. The key is the first half of the SHA-256 of the whole secret.
@@ -158,9 +184,17 @@ These hold at every size, after any adds, merges and forgetting, in any order. p
 - A merge with limits is refused just when one of the four reasons above applies to the other summary, counting every sighting that it was ever given. It then gives the first reason, with its time, and changes nothing. Otherwise it gives just what a merge without limits would.
 - A merge brings in no sighting after its `latest`, and doesn't move `retained_since` past that.
 - Each span that could be counted before a merge, and that starts at its `earliest` or later, can still be counted.
-- What `encode` writes, `decode` accepts with the same secret. The result has the same size, retained span and sightings, to the microsecond. It gives the same answers as the original, and still does after any later adds, merges, forgetting or sending. Limits refuse it just when they refuse the original, with the same reason and time.
+- What `encode` writes, `decode` accepts with the same secret. The result has the same size, retained span and sightings, to the microsecond. It gives the same answers as the original, and still does after any later adds, merges, forgetting, changes of size or sending. Limits refuse it just when they refuse the original, with the same reason and time.
 - `decode` refuses those bytes if any one of them is changed, or if the secret has another fingerprint. It refuses any bytes whose checksum is wrong.
 - Whoever wrote the bytes, `decode` only accepts them if they read as a summary with that secret's fingerprint. The result has their size and retained span, and counts just their sightings.
+
+**Changing a size**
+- Once changed, a summary has the size that was asked for, also after it's encoded and decoded. It has the same secret, and what was forgotten stays forgotten.
+- It then has the counts, looks back, comparisons, sightings and encoded bytes of any summary of that size and secret that retains the same span, and saw the same in it.
+- The size that it already has changes none of its answers.
+- Lowering never fails, and keeps every span.
+- Raising keeps just the spans that were counted exactly, with the same counts. It fails just when there are none, and then changes nothing.
+- A change is a batch: afterward the summary stores just the sightings that are useful at its new size.
 
 **Memory and crashes**
 - Each hash in `sightings` is among the smallest for some retained span. None has `size` smaller ones there that are no older.
@@ -176,7 +210,7 @@ The proofs are about hashes, so two items that share one count as one. They can'
 - That hashes, fingerprints and encoded bytes stay the same from one release to the next.
 - That bytes which are cut short or extended are refused, even with a right checksum. Other damage to several bytes can get past the checksum, about once in 4 billion times.
 - That the number of useful hashes grows only with the logarithm of the number of items. It can't be proved, since hashes that rise with time are all useful. Then only `forget_before` bounds it.
-- That each batch gives back the memory that's no longer needed, however large the summary once was. test/memory.stet measures the heap.
+- That each batch, including a change of size, gives back the memory that's no longer needed, however large the summary once was. test/memory.stet measures the heap.
 - The wording of counts and failures.
 
-The tests also compare the package with a model that remembers every sighting, and test/full_size.stet runs 20 million items through two servers. That `look_back_for` gets a count of at least 1, and that a size or a hash is in its range, is checked at run time. The timings above were measured, and nothing checks them. Of the figures for comparisons, test/honest_errors.stet checks that each part is within twice its error 90% of the time, and that a few of the average errors stay under a limit.
+The tests also compare the package with a model that remembers every sighting, and test/full_size.stet runs 20 million items through two servers, and changes their summary's size. That `look_back_for` gets a count of at least 1, and that a size or a hash is in its range, is checked at run time. The timings above were measured, and nothing checks them. Of the figures for comparisons, test/honest_errors.stet checks that each part is within twice its error 90% of the time, and that a few of the average errors stay under a limit.

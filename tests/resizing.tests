@@ -182,3 +182,50 @@ test "a size may be as large as a new summary's" {
   expect sent(summary).size == Int.max_value()
   expect "{summary.count_since(at(11, 0))}" == "exactly 100"
 }
+
+test "a raised server costs its collector the longer spans, unless a limit refuses it" {
+  var collector = Summary.new("secret"), server = saw_clients(0, 5000)
+  collector.merge(server)
+  server.resize(4096)
+  start = server.retained_since
+  expect collector.merge_with_limits(server, earliest: at(11, 0)) fails :forgot_too_much(start)
+  expect collector.count_since(at(11, 0)) succeeds
+
+  collector.merge(server)
+  expect collector.count_since(at(11, 0)) fails Forgotten { retained_since: start }
+}
+
+// A summary that's being raised in the README's way, by a copy that takes over once it has enough.
+data Raising { live: Summary, larger: Summary }
+
+fn Raising.new(live: Summary) -> Raising {
+  var larger = copy live
+  larger.resize(4096)
+  Raising { live, larger }
+}
+
+fn Raising.take_in(edit self, other: Summary, earliest: Moment) {
+  @live.merge_with_limits(other, earliest)
+  @larger.merge(other)
+  if @larger.retained_since <= earliest { @live = @larger }
+}
+
+test "raising a copy, on the server and then on the collector, never loses the last 3,000 clients" {
+  var server = Raising(saw_clients(0, 5000)), collector = saw_clients(0, 5000)
+  for seen in 6000..=8000 by 1000 {
+    earliest = arrival(seen - 3000)
+    server.take_in(saw_clients(seen - 1000, seen, 4096), earliest)
+    collector.merge_with_limits(sent(server.live), earliest)
+    expect collector.count_since(earliest) == saw_clients(0, seen).count_since(earliest)
+  }
+
+  var raising = Raising(collector)
+  for seen in 9000..=11_000 by 1000 {
+    earliest = arrival(seen - 3000)
+    see_clients(edit server.live, seen - 1000, seen)
+    raising.take_in(sent(server.live), earliest)
+    expect raising.live.count_since(earliest) succeeds
+  }
+
+  expect "{raising.live.count_since(arrival(8000))}" == "exactly 3,000"
+}
