@@ -160,48 +160,51 @@ Do that on every server, and when they've all switched, on the collector.
 ## What's proved
 These hold at every size, after any adds, merges, forgetting and changes of size, in any order. proved.stet, comparing.stet, resizing.stet and twins.stet have the laws that compare summaries.
 
+A *sighting* is a hash with a time when it was seen. A summary keeps a *key* that's made from its secret, and its bytes carry only a 64-bit *fingerprint* of that key. A *batch* is when it takes in the sightings that were waiting, and drops those that are no longer useful.
+
 **Counting**
 - For any retained span, the smallest hashes are those of a fresh sketch built on that span alone.
 - A count is marked exact just when the span has fewer distinct hashes than the size, and it's then the number of those hashes.
-- Any other count is `(size - 1) / u`, to the nearest item but at least the size, where the span's smallest hashes reach a fraction u of the way up their range. Its stated error is finite and at least 1.
+- Any other count is `(size - 1) / u`, to the nearest item but at least the size. Here u is the largest of the span's `size` smallest hashes, as a fraction of the range of all hashes. The count's stated error is finite and at least 1.
 - Seeing an item again only ever moves its time forward: `sightings` gives each hash the latest time that it was seen.
 - At one size, looking further back or seeing more never lowers a span's count.
 - `look_back_for` finds the latest moment that reaches the count, and none only if no retained moment does.
-- A query is refused just when its span starts before `retained_since`, and the failure gives that moment.
+- `count_since` and `smallest_hashes` refuse a span just when it starts before `retained_since`, and the failure gives that moment.
 - An item's hash is the top 63 bits of SipHash-2-4 of the whole item. The key is the first half of the SHA-256 of the whole secret.
 
 **Comparing**
 - No part is negative, and the shared part and a span's own part add up to that span's count at the smaller size.
-- The parts that are marked exact are just those that are described above, and they're right. Against an empty span, the other's own part is its count, with that count's error. Any part that isn't exact has a finite error of at least 1.
+- A part that's marked exact is right. All three are exact if each span has fewer hashes than the smaller size. Otherwise none is, unless a span is empty, and then its own part and the shared part are.
+- Against an empty span, the other's own part is its count, with that count's error. Any part that isn't exact has a finite error of at least 1.
 - Spans with no hash in common have a shared part of 0, and a span whose hashes are all in the other has an own part of 0.
 - Swapping the spans swaps their own parts, errors included, and changes nothing else.
-- The answer depends only on the smaller size and on which hashes were seen in each span. So it's what fresh summaries of those spans would give, whatever was merged, sent, or seen or forgotten before them.
+- The answer depends only on the smaller size and on which hashes were seen in each span. So it's what fresh summaries of those spans would give, however the real ones came about.
 - A comparison is refused just when one of its four reasons applies, and gives the first, with its time. Secrets count as different just when their keys are.
 
 **Merging and sending**
-- A merged summary gives the answers of one that saw everything, for the spans that it retains. Order and repeats make no difference, and a refused merge changes nothing.
-- A merge without limits is accepted just when the other summary is no smaller, and its secret has the same 64-bit fingerprint. A refusal blames the secret just when the fingerprints differ.
-- A merge with limits is refused just when one of the four reasons above applies to the other summary, counting every sighting that it was ever given. It then gives the first reason, with its time, and changes nothing. Otherwise it gives just what a merge without limits would.
-- A merge brings in no sighting after its `latest`, and doesn't move `retained_since` past that.
-- Each span that could be counted before a merge, and that starts at its `earliest` or later, can still be counted.
+- A merged summary keeps its size, and retains just the spans that both summaries did. For those, it gives the answers of one that saw everything. The order of merges and their repeats make no difference, and a refused merge changes nothing.
+- A merge without limits is accepted just when the other summary is no smaller, and its secret has the same fingerprint. A refusal blames the secret just when the fingerprints differ.
+- A merge with limits is refused just when one of the four reasons in "Refusing a server whose clock is wrong" applies. It then gives the first reason, with its time, and changes nothing. Otherwise it gives just what a merge without limits would. A sighting that the other summary has dropped still counts toward being too far ahead.
+- A merge with a `latest` limit brings in no sighting after it, and doesn't move `retained_since` past it.
+- A merge with an `earliest` limit gives up no span that starts then or later.
 - What `encode` writes, `decode` accepts with the same secret. The result has the same size, retained span and sightings, to the microsecond. It gives the same answers as the original, and still does after any later adds, merges, forgetting, changes of size or sending. Limits refuse it just when they refuse the original, with the same reason and time.
 - `decode` refuses those bytes if any one of them is changed, or if the secret has another fingerprint. It refuses any bytes whose checksum is wrong.
 - Whoever wrote the bytes, `decode` only accepts them if they read as a summary with that secret's fingerprint. The result has their size and retained span, and counts just their sightings.
 
 **Changing a size**
 - Once changed, a summary has the size that was asked for, also after it's encoded and decoded. It has the same secret, and what was forgotten stays forgotten.
-- It then has the counts, looks back, comparisons, sightings and encoded bytes of any summary of that size and secret that retains the same span, and saw the same in it.
-- The size that it already has changes none of its answers.
+- It then answers and encodes just like a summary that had that size all along, saw the same, and has the same secret and `retained_since`.
+- Giving it the size that it already has changes none of its answers.
 - Lowering never fails, and keeps every span.
-- Raising keeps just the spans that were counted exactly, with the same counts. It fails just when there are none, and then changes nothing.
+- Raising keeps just the spans that were counted exactly, with the same counts, and forgets the longer ones. It fails just when it could keep none, and then changes nothing.
 - A change is a batch: afterward the summary stores just the sightings that are useful at its new size.
 
 **Memory and crashes**
-- Each hash in `sightings` is among the smallest for some retained span. None has `size` smaller ones there that are no older.
-- A summary stores just the sightings that were useful at its last batch, and at most as many again, or 64, that wait for the next.
+- Each hash in `sightings` is among the smallest for some retained span. So fewer than `size` of the others are both smaller and no older.
+- A summary stores just the sightings that were useful at its last batch, and those that wait for the next. At most as many wait as were useful, or 64 if that's more.
 - No call panics or loops forever, whatever bytes or times it's given, as long as a size is at least 3, a hash isn't negative and a count to look back for is at least 1.
 
-The proofs are about hashes, so two items that share one count as one. They can't show that different items get different hashes, or different secrets different fingerprints, which is only very likely. They assume that memory doesn't run out, and they rely on the claims of Stet's standard library, for SipHash, SHA-256, CRC-32 and the binary format.
+The proofs are about hashes, so two items that share one count as one. They can't show that different items get different hashes, or different secrets different fingerprints, which is only very likely. They take times and a sender's bytes on trust, so a wrong clock or a forged message can make even an exact count wrong. They assume that memory doesn't run out, and they rely on the claims of Stet's standard library, for SipHash, SHA-256, CRC-32 and the binary format.
 
 ## What's only tested
 - How close the estimates are, the size of the stated error, and that it's honest. The same goes for the parts of a comparison that aren't exact: the proofs only bound them, and make them add up.
