@@ -113,6 +113,13 @@ test "raised summaries are compared at their new size, also after they're sent" 
   expect "{found.first_only}" == "exactly 1,500" and "{found.second_only}" == "exactly 1,500"
 }
 
+test "a busy summary can still count its past after it's asked to raise its size" {
+  var summary = saw_clients(0, 85_000)
+  before = summary.count_since(at(11, 0))
+  summary.resize(1025) catch _ {}
+  expect summary.count_since(at(11, 0)) == before
+}
+
 test "a raise refuses the spans that may have lost hashes, and never undercounts them" {
   var summary = saw_clients(0, 50_000)
   summary.resize(4096)
