@@ -25,6 +25,7 @@
 19. Once changed, a summary has the size that was asked for, also after it's encoded and decoded.
 20. Giving a summary the size that it already has changes none of its answers.
 21. A change of size keeps the secret, and what was forgotten stays forgotten. For the spans that it retains, the summary then answers as one of that size that saw the same.
+22. A change of size never gives up a span. Whatever could be counted before it can be counted after it.
 
 ## Other rules
 - A smaller hash that was seen at the very same moment counts as newer, since every span that has one of the two has both.

@@ -64,6 +64,11 @@ pub type Summary {
     each.at < @retained_since or @pending.has(each) or covers(@settled, each, @size)
   }
 
+  // A span is only given up by forgetting it, or by merging a summary that has.
+  claim every pub method except [forget_before, merge, merge_with_limits] {
+    @retained_since == old @retained_since
+  }
+
 // Where a span has to start to reach a count, and what its count then is.
 pub data Reach { since: Moment, estimate: Estimate }
 

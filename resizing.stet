@@ -14,6 +14,13 @@ pub fn new_size_is_sent(edit summary: Summary, size: SketchSize, secret: [u8]) f
   summary.resize(size)
 }
 
+// Whatever could be counted before a change can be counted after it, whether or not it's refused.
+pub fn no_span_is_lost(edit summary: Summary, size: SketchSize, since: Moment) fails ResizeError {
+  claim if (old summary).count_since(since) succeeds { summary.count_since(since) succeeds }
+
+  summary.resize(size)
+}
+
 // Twins give the same answers, then and later.
 pub fn same_size_changes_nothing(edit summary: Summary) fails ResizeError {
   claim succeeds
