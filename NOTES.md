@@ -1,8 +1,5 @@
 # Notes
 
-## Open questions
-- May raising the size give up the longer spans? The ticket has a summary carry on from where it was, and answer as any summary of the new size does. But a span with as many hashes as the old size may already have lost the next ones. At 4,096, a summary that saw 50,000 clients at one moment at 1,024 would count "exactly 1,024", against rules 1, 2 and 6. Those outrank the ticket, so for now a raise forgets just the spans that weren't counted exactly. A collector that merges such a summary loses them too. The other choice is to refuse the raise until the caller has forgotten them.
-
 ## Rules that must always hold
 1. For any retained span, the smallest hashes are those of a fresh sketch built on that span alone.
 2. A span with fewer distinct hashes than the sketch size is counted exactly.
@@ -24,16 +21,16 @@
 18. Spans with no hash in common have a shared part of 0, and a span whose hashes are all in the other has an own part of 0.
 19. Once changed, a summary has the size that was asked for, also after it's encoded and decoded.
 20. Giving a summary the size that it already has changes none of its answers.
-21. A change of size keeps the secret, and what was forgotten stays forgotten. For the spans that it retains, the summary then answers as one of that size that saw the same.
+21. A change of size keeps the secret, and what was forgotten stays forgotten. The summary then answers as one of that size that saw the same.
 22. A change of size never gives up a span. Whatever could be counted before it can be counted after it.
+23. A raise is refused just when some retained span isn't counted exactly, and then changes nothing. The refusal and its moment are the same after encoding and decoding.
 
 ## Other rules
 - A smaller hash that was seen at the very same moment counts as newer, since every span that has one of the two has both.
 - A sighting from before the retained span is accepted, and has no effect.
 - A span's count that isn't exact is a whole number, and is never less than the sketch size. A part of a comparison may be less.
-- A summary retains everything until its caller forgets, raises its size, or merges a summary that retains less.
-- Lowering the size gives up no span. Raising it keeps just the spans that were counted exactly, so the retained span starts a microsecond after the latest that wasn't. That holds even if no hash was really dropped, since encoded bytes can't show that (rules 8 and 10).
-- A raise fails, and changes nothing, if it would keep no span at all. That takes as many hashes as the old size at the very last Moment that there is.
+- A summary retains everything until its caller forgets, or merges a summary that retains less.
+- A raise is refused for a span with as many hashes as the old size even if none was really dropped, since encoded bytes can't show that (rules 8 and 10).
 - A change of size is a batch, and takes no longer than a few merges.
 - Memory is freed a batch at a time, so an idle summary may keep it.
 - Looking back for a count below 1 is the caller's mistake, and panics.

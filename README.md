@@ -39,7 +39,7 @@ demo/main.stet does the same with an hour of traffic, where a count reads `about
 | `look_back_for(count)` | Returns the latest moment, `since`, whose count is at least this, and its `estimate`. It's none if no retained span has that many. The count has to be at least 1. |
 | `compare_spans(moment, other, other_moment)` | Returns a `Comparison` of this summary's span with the other's, which has an `Estimate` for each of `shared`, `first_only` and `second_only`. See below. |
 | `forget_before(moment)` | Gives up older sightings. From then on, asking about a span that starts before `retained_since` fails with `Forgotten`. |
-| `resize(size)` | Changes the size, up or down. **Raising it forgets the spans that weren't counted exactly.** See below. |
+| `resize(size)` | Changes the size, up or down, and keeps every span. A raise fails unless every retained span is counted exactly. See below. |
 | `merge(other)` | Takes in another summary, and retains the spans that both did. It fails if the other has a different secret or a smaller size. |
 | `merge_with_limits(other, earliest = none, latest = none)` | Does the same, but also fails if the other is outside either limit. See below. |
 | `encode()`, `Summary.decode(bytes, secret)` | Write and read the bytes to send or save. Decoding fails if they're damaged or the secret is wrong. They aren't signed, so only take them from servers that you trust. |
@@ -133,11 +133,18 @@ The time for `add` is an average. Most calls only append, and the one that finds
 Memory is freed a batch at a time. So an idle summary may keep it until its next batch, merge or change of size, even if it has forgotten everything.
 
 ## Changing a size
-`summary.resize(4096)` changes the size in place, and doesn't need the secret. For every span that it retains, the summary then answers as one that had that size all along, so an estimate may move either way. What was forgotten stays forgotten, and the size that it already has changes no answer. A change takes about as long as one merge, which is 0.5 to 0.7 ms for 20 million items at the default size.
+`summary.resize(4096)` changes the size in place, and doesn't need the secret. It never gives up a span. The summary then answers as one that had that size all along, so an estimate may move either way. What was forgotten stays forgotten, and the size that it already has changes no answer. A change takes about as long as one merge, which is 0.5 to 0.7 ms for 20 million items at the default size.
 
-**Lowering** keeps every span, and gives back the memory at once.
+**Lowering** never fails, and gives back the memory at once.
 
-**Raising keeps just the spans that were counted exactly,** which are those with fewer hashes than the old size. A longer span may already have lost hashes that the new size needs, so it's refused as `Forgotten`, and never undercounted. `retained_since` then says where the rest start, and the longer spans fill up again as time passes. So a busy summary that's raised from 1,024 keeps at most its last 1,023 clients, and lowering a size can't be undone. If as many hashes as the size have times in the future, the retained span will start in the future too. If they're at the very last `Moment` that there is, no span could be kept, so the raise fails with the `ResizeError` `:no_span_left` and changes nothing.
+**Raising is refused unless every retained span is counted exactly,** that is, has fewer hashes than the old size. A longer span may already have lost hashes that the new size needs. A refusal changes nothing, and its `ResizeError` prints as a sentence:
+
+| Case | Reason |
+|-|-|
+| `:would_forget(since)` | Some retained span isn't counted exactly. `since` is the earliest moment whose span is. |
+| `:no_span_left` | No span is counted exactly, which takes as many hashes as the size at the very last `Moment` that there is. |
+
+If you accept the loss, call `forget_before(since)` and raise again. Look at `since` first, because nothing brings the rest back. A busy summary of size 1,024 keeps at most its last 1,023 clients, so lowering a size can't simply be undone. And if as many hashes as the size have times in the future, `since` is in the future too, and the summary would count nothing until then. To lose no span that you need, raise a copy, as below.
 
 ### A collector and its servers
 A merge is refused if the other summary is smaller, so a collector must never be larger than any of its servers.
@@ -145,11 +152,14 @@ A merge is refused if the other summary is smaller, so a collector must never be
 - **To lower the size, change the collector first,** and then the servers.
 - **To raise it, change every server first.** Change the collector last, once it has merged all that they sent at the old size.
 
-A merge retains only the spans that both summaries did. So the spans that one raised server gave up are lost to its collector too, for good, or with an `earliest` limit that server is refused as `:forgot_too_much`. To keep the last hour throughout, raise a copy instead:
+A merge retains only the spans that both summaries did. So the spans that one server forgot for a raise are lost to its collector too, for good, or with an `earliest` limit that server is refused as `:forgot_too_much`. To keep the last hour throughout, raise a copy instead:
 
 ```stet
 var larger = copy live
-larger.resize(4096)
+larger.resize(4096) catch :would_forget(since) {
+  larger.forget_before(since)
+  larger.resize(4096)
+}
 
 // Give both all that arrives, and go on asking and sending `live`, until the copy has the last hour.
 if larger.retained_since <= now - 1h { live = larger }
@@ -195,8 +205,10 @@ A *sighting* is a hash with a time when it was seen. A summary keeps a *key* tha
 - Once changed, a summary has the size that was asked for, also after it's encoded and decoded. It has the same secret, and what was forgotten stays forgotten.
 - It then answers and encodes just like a summary that had that size all along, saw the same, and has the same secret and `retained_since`.
 - Giving it the size that it already has changes none of its answers.
-- Lowering never fails, and keeps every span.
-- Raising keeps just the spans that were counted exactly, with the same counts, and forgets the longer ones. It fails just when it could keep none, and then changes nothing.
+- A change never gives up a span: whatever could be counted before it can be counted after it. No call but forgetting or merging moves `retained_since`.
+- Lowering never fails.
+- A raise is refused just when some retained span isn't counted exactly, and then changes nothing. The failure gives the earliest moment whose span is counted exactly, or is `:no_span_left` if there's none. A decoded copy gets the same failure, with the same moment.
+- After forgetting before that moment, the raise is accepted. An accepted raise changes no count.
 - A change is a batch: afterward the summary stores just the sightings that are useful at its new size.
 
 **Memory and crashes**

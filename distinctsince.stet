@@ -125,13 +125,17 @@ pub CompareError is Shown {
   }
 }
 
-// A raise gives up the spans that aren't counted exactly, and that would be every one. It takes
-// `size` hashes at the very last Moment that there is.
-pub type ResizeError = no_span_left
+// A raise is refused, since a span that isn't counted exactly may lack hashes that it would need.
+pub type ResizeError =
+  | would_forget(Moment)  // The earliest moment whose span is counted exactly.
+  | no_span_left          // None is, which takes `size` hashes at the very last Moment.
 
 pub ResizeError is Shown {
   fn text(self) -> Text {
-    "the summary counts no span exactly, so raising its size would leave none"
+    match self {
+      :would_forget(since) => "raising the summary's size would lose what it saw before {since}"
+      :no_span_left => "the summary counts no span exactly, so raising its size would leave none"
+    }
   }
 }
 
@@ -294,9 +298,9 @@ pub fn Summary.forget_before(edit self, moment: Moment) {
   @retained_since = max(@retained_since, moment)
 }
 
-// Changes the size, up or down. Lowering it keeps every span. Raising it can't bring back hashes
-// that were dropped, so it forgets the spans that aren't counted exactly, and `retained_since` then
-// says where the rest start. A failure changes nothing.
+// Changes the size, up or down, and keeps every span. A raise can't bring back hashes that were
+// dropped, so it's refused unless every retained span is counted exactly. To accept the loss,
+// forget before the moment that the failure gives, and raise again. A failure changes nothing.
 pub fn Summary.resize(edit self, size: SketchSize) fails ResizeError {
   claim if fails { identical(self, old self) }
   claim if succeeds {
@@ -308,33 +312,31 @@ pub fn Summary.resize(edit self, size: SketchSize) fails ResizeError {
     @pending.is_empty() and every each in @settled { each.at >= @retained_since }
   }
 
-  // Only a raise gives up a span, and only one that's full. resizing.stet says so in terms of
+  // Only a raise is refused, and only for a span that's full. resizing.stet says so in terms of
   // counts.
-  claim fails
-    == (size > old @size and sightings_since((old self).sightings(), latest_moment) >= old @size)
-  claim if succeeds {
+  spec before = (old self).sightings()
+  claim fails == (size > old @size and sightings_since(before, old @retained_since) >= old @size)
+  claim (fails :no_span_left)
+    == (size > old @size and sightings_since(before, latest_moment) >= old @size)
+  claim if fails :would_forget(start) {
     every since: Moment {
-      (since >= @retained_since)
-        == (since >= old @retained_since
-          and (size <= old @size or sightings_since((old self).sightings(), since) < old @size))
+      (since >= start) == (sightings_since(before, since) < old @size)
     }
   }
 
   // The waiting batch may show that nothing was dropped yet, but a decoded copy couldn't tell. So
-  // only the useful sightings decide what's kept.
+  // only the useful sightings decide whether it's refused.
   useful = @sightings()
-  var since = @retained_since
   if size > @size and ranking.latest_full_start(useful, @size) is some(start) {
     if start == latest_moment { fail :no_span_left }
-    since = start + 1us
+    fail :would_forget(start + 1us)
   }
 
-  kept = ranking.compact(useful, [], since, size)
-  proof covers_at_new_size(self, useful, kept, since, size)
+  kept = ranking.compact(useful, [], @retained_since, size)
+  proof covers_at_new_size(self, useful, kept, @retained_since, size)
 
   @settled = kept
   @pending = []
-  @retained_since = since
   @size = size
 }
 

@@ -308,6 +308,7 @@ type Step =
   | merge_with_limits(Peer, Limits)
   | forget_before(SmallTime)
   | resize(SmallSize)
+  | resize_accepting_loss(SmallSize)
   | settle
   | send
 
@@ -338,8 +339,12 @@ test "a summary agrees with one that remembers everything" (steps: List<Step>) {
         retained = max(retained, second(at))
       }
       :resize(new_size) => {
-        summary.resize(new_size)
-        retained = model.start_after_resize(history, retained, size, new_size)
+        refusal = model.refusal_to_resize(history, size, new_size)
+        expect_resize(edit summary, new_size, refusal)
+        if refusal is none { size = new_size }
+      }
+      :resize_accepting_loss(new_size) => {
+        retained = resize_accepting_loss(edit summary, history, new_size)
         size = new_size
       }
       :settle => summary.settle()
@@ -371,6 +376,31 @@ fn expect_merge_with_limits(
   }
 
   expect summary.encode() == expected.encode()
+}
+
+// The change of size is refused for this reason and changes nothing, or else is accepted.
+fn expect_resize(edit summary: Summary, size: SketchSize, refusal: ResizeError?) {
+  if refusal is some(reason) {
+    before = summary.encode()
+    expect summary.resize(size) fails ResizeError(given) and given == reason
+    expect summary.encode() == before
+  } else {
+    expect summary.resize(size) succeeds
+  }
+}
+
+// Forgets what the model says is in the way of the change, and returns the retained span's start.
+fn resize_accepting_loss(edit summary: Summary, history: [Sighting], size: SketchSize) -> Moment {
+  var start = summary.retained_since
+  refusal = model.refusal_to_resize(history.filter(each => each.at >= start), summary.size, size)
+  expect_resize(edit summary, size, refusal)
+  if refusal is some(:would_forget(since)) {
+    start = since
+    summary.forget_before(since)
+    expect summary.resize(size) succeeds
+  }
+
+  start
 }
 
 fn expect_agreement(summary: Summary, history: [Sighting], moments: [Moment]) {
@@ -420,9 +450,7 @@ test "a comparison still agrees after a change of size" (
   size: SmallSize,
 ) {
   var resized = a.summary(4), span = a.model()
-  span.retained_since =
-    model.start_after_resize(span.history, span.retained_since, resized.size, size)
-  resized.resize(size)
+  span.retained_since = resize_accepting_loss(edit resized, span.history, size)
   expect_comparison(resized, span, b.summary(6), b.model())
 }
 
@@ -496,8 +524,7 @@ test "it still agrees as its size goes up and down between batches" {
     }
 
     size = 3 + rng.below(40)
-    retained = model.start_after_resize(history, summary.retained_since, summary.size, size)
-    summary.resize(size)
+    retained = resize_accepting_loss(edit summary, history, size)
     history.retain(sighting => sighting.at >= retained)
     expect summary.size == size and summary.retained_since == retained
     expect_agreement(summary, history, List.filled_by(44, n => second(5 * n - 20)))

@@ -1,5 +1,5 @@
 // A slow, plain version of the spec, which remembers every sighting.
-import ./distinctsince { CompareError, LimitError }
+import ./distinctsince { CompareError, LimitError, ResizeError }
 import ./ranking { Hash, Sighting }
 
 pub fn second(n: Int) -> Moment { Moment.from_seconds(n) }
@@ -36,17 +36,12 @@ pub fn useful(history: [Sighting], size: Size) -> List<Sighting> {
   hashes.keys().sorted().map(hash => Sighting { hash, at: last_seen[hash] })
 }
 
-// Where the retained span starts after a change of size. A raise keeps just the spans that were
-// counted exactly.
-pub fn start_after_resize(
-  history: [Sighting],
-  start: Moment,
-  size: Size,
-  new_size: Size,
-) -> Moment {
-  if new_size <= size { return start }
+// Why a change of size is refused, given the retained sightings. A raise needs every span to be
+// counted exactly, and otherwise gives the earliest moment whose span is.
+pub fn refusal_to_resize(history: [Sighting], size: Size, new_size: Size) -> ResizeError? {
+  if new_size <= size { return none }
   inexact = history.filter(each => distinct_since(history, each.at).size >= size)
-  (inexact.map(each => each.at + 1us) + [start]).max() else panic("it has the start")
+  :would_forget(try inexact.map(each => each.at + 1us).max())
 }
 
 pub data Limits { earliest: SmallTime?, latest: SmallTime? }

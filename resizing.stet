@@ -39,25 +39,47 @@ pub fn lowering_keeps_every_span(edit summary: Summary, size: SketchSize) fails 
   summary.resize(size)
 }
 
-// A raise keeps just the spans that were counted exactly, and they have the same counts. It fails
-// just when there are none.
-pub fn raising_keeps_exact_spans(edit summary: Summary, size: SketchSize, since: Moment)
+// A raise is refused just when some retained span isn't counted exactly. The longest then isn't.
+pub fn raising_needs_exact_spans(edit summary: Summary, size: SketchSize, since: Moment)
     fails ResizeError {
   proved require size > summary.size, can_list(summary), can_count(summary)
-  spec was_exact = (old summary).count_since(since) returns before and before.is_exact
+  spec was_exact = counts_exactly(old summary, since)
 
-  claim if was_exact { succeeds }
-  claim if succeeds { (since >= summary.retained_since) == was_exact }
+  claim if since >= (old summary).retained_since and not was_exact { fails }
+  claim if fails {
+    not counts_exactly(old summary, (old summary).retained_since)
+  }
+
+  // The failure gives the earliest moment whose span is counted exactly, or says that there's none.
+  claim if fails :would_forget(start) { (since >= start) == was_exact }
+  claim if fails :no_span_left { not was_exact }
+
+  // A raise that's accepted changes no count.
   claim if succeeds and summary.count_since(since) returns after {
     identical(after, (old summary).count_since(since))
   }
 
+  proof exact_unless_full(summary, summary.retained_since)
   proof if since >= summary.retained_since { exact_unless_full(summary, since) }
   summary.resize(size)
   proof if since >= summary.retained_since
       and summary.smallest_hashes(since) returns after
       and (old summary).smallest_hashes(since) returns before {
     same_sketch(after, before, size)
+  }
+}
+
+// Forgetting before the moment that a refusal gives is enough to have the raise accepted.
+pub fn forgetting_allows_a_raise(edit summary: Summary, size: SketchSize) fails ResizeError {
+  claim succeeds or (fails :no_span_left and identical(summary, old summary))
+
+  summary.resize(size) catch :would_forget(start) {
+    summary.forget_before(start)
+    proof if can_list(summary) {
+      ranking.covers_few((old summary).sightings(), summary.sightings(), start, summary.size)
+    }
+
+    summary.resize(size)
   }
 }
 
@@ -70,6 +92,10 @@ pub proof fn same_past_makes_twins(a: Summary, b: Summary) {
   claim are_twins(a, b)
 
   same_sightings(a, b)
+}
+
+spec fn counts_exactly(summary: Summary, since: Moment) -> Bool {
+  summary.count_since(since) returns found and found.is_exact
 }
 
 proof fn exact_unless_full(summary: Summary, since: Moment) {

@@ -102,20 +102,20 @@ pub fn forgetting_keeps_twins(edit a: Summary, edit b: Summary, moment: Moment) 
   }
 }
 
-// Returns whether both changes were refused, or neither.
+// Returns whether both changes were refused for the same reason and moment, or neither.
 pub fn resizing_keeps_twins(edit a: Summary, edit b: Summary, size: SketchSize) -> Bool {
   proved require are_twins(a, b)
   claim result
   claim if can_list(a) and can_list(b) { are_twins(a, b) }
 
-  is_a_resized = try_resize(edit a, size)
-  is_b_resized = try_resize(edit b, size)
-  is_a_resized == is_b_resized
+  of_a = refusal_to_resize(edit a, size)
+  of_b = refusal_to_resize(edit b, size)
+  of_a == of_b
 }
 
-fn try_resize(edit summary: Summary, size: SketchSize) -> Bool {
-  summary.resize(size) catch _ { return false }
-  true
+fn refusal_to_resize(edit summary: Summary, size: SketchSize) -> ResizeError? {
+  summary.resize(size) catch reason { return reason }
+  none
 }
 
 pub fn merging_keeps_twins(edit a: Summary, edit b: Summary, into_a: Summary, into_b: Summary)

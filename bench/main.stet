@@ -48,7 +48,8 @@ fn main() {
   }
 }
 
-// Sets a change of size against a merge. Each is done to a copy, which isn't timed.
+// Sets a change of size against a merge. Each is done to a copy, which isn't timed. A raise's time
+// includes being refused, forgetting and raising again.
 fn time_resizing(summary: Summary) {
   var merged = copy summary, timer = Clock.monotonic()
   merged.merge(summary)
@@ -57,7 +58,11 @@ fn time_resizing(summary: Summary) {
   for size in [summary.size / 4, summary.size * 4] {
     var resized = copy summary
     timer = Clock.monotonic()
-    resized.resize(size)
+    resized.resize(size) catch :would_forget(since) {
+      resized.forget_before(since)
+      resized.resize(size)
+    }
+
     Console.print("  resize to {resized.size}: {Clock.monotonic() - timer}")
   }
 }

@@ -160,3 +160,14 @@ pub proof fn is_full_with_its_span(hashes: [Hash], kept: [Sighting], since: Mome
     pigeonhole(hashes, hash => hash, in_span.map(each => each.hash))
   }
 }
+
+// A span that isn't full has dropped nothing, so fewer than `size` hashes can be covered in it.
+pub proof fn covers_few(kept: [Sighting], covered: [Sighting], since: Moment, size: Int) {
+  require is_ordered(covered), sightings_since(kept, since) < size
+  require every each in covered { each.at >= since and covers(kept, each, size) }
+  claim covered.size < size
+
+  in_span = kept.filter(each => each.at >= since)
+  prove every each in covered { was_seen(kept, each.hash, since) }
+  pigeonhole(covered, each => each.hash, in_span.map(each => each.hash))
+}

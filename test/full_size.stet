@@ -1,6 +1,6 @@
 // Runs the README's largest case: 20 million items, split between two servers, one of which sends
 // its summary to the other. Small tests can't show a slip that only a large summary would meet.
-import distinctsince { LimitError, Summary, default_size }
+import distinctsince { LimitError, ResizeError, Summary, default_size }
 
 const item_count = 20_000_000
 
@@ -79,12 +79,21 @@ fn check_lowering(take whole: Summary, start: Moment) {
   check(whole.encode() == small.encode(), "a lowered summary differs from one that began small")
 }
 
-// What's left after a raise is the last items, one fewer than the old size.
+// A raise is refused until all but the last items are forgotten, one fewer than the old size.
 fn check_raising(take whole: Summary, start: Moment) {
   last_lost = item_count - whole.size
+  since = start + last_lost * step + 1us
   var large = Summary.new(secret, 4 * whole.size)
-  large.forget_before(start + last_lost * step + 1us)
+  large.forget_before(since)
   for n in last_lost..item_count { large.add(u64(n).le_bytes(), start + n * step) }
+
+  before = whole.encode()
+  var refusal: ResizeError? = none
+  whole.resize(large.size) catch reason { refusal = reason }
+  check(refusal == :would_forget(since), "a raise isn't refused with its moment, at {whole.size}")
+  check(whole.encode() == before, "a refused raise changes the summary, at {whole.size}")
+
+  whole.forget_before(since)
   whole.resize(large.size)
   check(whole.encode() == large.encode(), "a raised summary differs from one that began large")
 }

@@ -20,6 +20,20 @@ fn saw_clients(from: Int, to: Int, size: Int = default_size) -> Summary {
 
 fn sent(summary: Summary) -> Summary { Summary.decode(summary.encode(), "secret") }
 
+// The raise is refused with this moment, and changes nothing.
+fn expect_refused(edit summary: Summary, size: Int, start: Moment) {
+  before = copy summary
+  expect summary.resize(size) fails :would_forget(given) and given == start
+  expect summary.size == before.size and summary.encode() == before.encode()
+}
+
+fn raise_accepting_loss(edit summary: Summary, size: Int) {
+  summary.resize(size) catch :would_forget(since) {
+    summary.forget_before(since)
+    summary.resize(size)
+  }
+}
+
 fn expect_same_answers(found: Summary, expected: Summary) {
   expect found.size == expected.size and found.retained_since == expected.retained_since
   expect found.sightings() == expected.sightings()
@@ -116,13 +130,68 @@ test "raised summaries are compared at their new size, also after they're sent" 
 test "a busy summary can still count its past after it's asked to raise its size" {
   var summary = saw_clients(0, 85_000)
   before = summary.count_since(at(11, 0))
-  summary.resize(1025) catch _ {}
+  expect_refused(edit summary, 1025, arrival(85_000 - 1024) + 1us)
   expect summary.count_since(at(11, 0)) == before
 }
 
-test "a raise refuses the spans that may have lost hashes, and never undercounts them" {
+test "a refused raise is accepted once its caller forgets before the moment that it gave" {
+  var summary = Summary.new("secret", 3)
+  for hash in [10, 20, 30, 40] { summary.add_hash(hash, at(11, hash)) }
+  start = at(11, 20) + 1us
+  expect_refused(edit summary, 4, start)
+
+  summary.forget_before(at(11, 20))
+  expect_refused(edit summary, 4, start)
+
+  summary.forget_before(start)
+  summary.resize(4)
+  expect summary.size == 4 and "{summary.count_since(start)}" == "exactly 2"
+}
+
+test "a refused raise prints as a sentence with its moment" {
+  expect "{ResizeError.would_forget(at(11, 20) + 1us)}"
+    == "raising the summary's size would lose what it saw before 2027-01-07T11:20:00.000001Z"
+}
+
+test "a raise is accepted until one moment has as many clients as the size, sent or not" {
+  var under = Summary.new("secret")
+  for n in 0..1023 { under.add("client {n}", at(11, 0)) }
+  var full = copy under
+  full.add("one more", at(11, 0))
+
+  under.resize(4096)
+  expect under.size == 4096 and "{under.count_since(at(10, 0))}" == "exactly 1,023"
+
+  if each(false, true) { full = sent(full) }
+  expect_refused(edit full, 4096, at(11, 0) + 1us)
+  expect full.resize(each(1024, 256)) succeeds
+}
+
+test "clients dated a year ahead get a raise refused, and the present can still be counted" {
+  now = at(11, 0)
+  next_year = now + 365 * 24h
+  var summary = Summary.new("secret")
+  for n in 0..1024 { summary.add("client {n}", next_year) }
+  before = summary.count_since(now)
+  expect_refused(edit summary, 2048, next_year + 1us)
+  expect summary.count_since(now) == before
+}
+
+test "a summary that was lowered too far can't be raised back, and keeps its spans" {
+  var summary = Summary.new("secret"), small = Summary.new("secret", 256)
+  for n in 0..500 {
+    summary.add("client {n}", at(11, 0) + n * 1s)
+    small.add("client {n}", at(11, 0) + n * 1s)
+  }
+
+  summary.resize(256)
+  expect_refused(edit summary, 1024, at(11, 4) + 4s + 1us)
+  expect summary.count_since(at(11, 0)) == small.count_since(at(11, 0))
+}
+
+test "the spans that were given up for a raise are refused, and never undercounted" {
   var summary = saw_clients(0, 50_000)
-  summary.resize(4096)
+  raise_accepting_loss(edit summary, 4096)
 
   start = arrival(50_000 - 1024) + 1us
   expect summary.count_since(each(at(11, 0), start - 1us)) fails Forgotten { retained_since: start }
@@ -132,13 +201,13 @@ test "a raise refuses the spans that may have lost hashes, and never undercounts
 
 test "from the start of what a raise keeps, a summary is like one that had that size all along" {
   var raised = saw_clients(0, 50_000), large = saw_clients(0, 60_000, 4096)
-  raised.resize(4096)
+  raise_accepting_loss(edit raised, 4096)
   see_clients(edit raised, 50_000, 60_000)
   large.forget_before(raised.retained_since)
   expect_same_answers(raised, large)
 }
 
-test "a raise gives up nothing until there are as many clients as the size, sent or not" {
+test "a raise is accepted until there are as many clients as the size, sent or not" {
   var under = saw_clients(0, 1023), full = saw_clients(0, 1024)
   if each(false, true) {
     under = sent(under)
@@ -146,15 +215,14 @@ test "a raise gives up nothing until there are as many clients as the size, sent
   }
 
   under.resize(1025)
-  full.resize(1025)
   expect under.retained_since == Summary.new("secret").retained_since
-  expect full.retained_since == arrival(0) + 1us
+  expect_refused(edit full, 1025, arrival(0) + 1us)
 }
 
-test "a raise gives up the whole of a moment that has as many clients as the size" {
+test "accepting the loss gives up the whole of a moment that has as many clients as the size" {
   var summary = Summary.new("secret")
   for n in 0..2000 { summary.add("client {n}", at(11, 0)) }
-  summary.resize(4096)
+  raise_accepting_loss(edit summary, 4096)
   expect summary.count_since(at(11, 0)) fails Forgotten { retained_since: at(11, 0) + 1us }
   expect summary.sightings().is_empty()
 }
@@ -162,7 +230,7 @@ test "a raise gives up the whole of a moment that has as many clients as the siz
 test "lowering a size and raising it again doesn't pass off what's left as exact" {
   var summary = saw_clients(0, 1000)
   summary.resize(256)
-  summary.resize(1024)
+  raise_accepting_loss(edit summary, 1024)
   expect summary.count_since(at(11, 0)) fails Forgotten { retained_since: arrival(744) + 1us }
 }
 
@@ -171,7 +239,8 @@ test "a raise is refused if even the span of the very last moment may have lost 
   var summary = Summary.new("secret", 4)
   for hash in [1, 2, 3] { summary.add_hash(hash, last) }
   summary.add_hash(4, last - 1us)
-  summary.resize(5)
+  expect_refused(edit summary, 5, last)
+  raise_accepting_loss(edit summary, 5)
   expect summary.retained_since == last and "{summary.count_since(last)}" == "exactly 3"
 
   for hash in [4, 5, 6] { summary.add_hash(hash, last) }
@@ -190,10 +259,10 @@ test "a size may be as large as a new summary's" {
   expect "{summary.count_since(at(11, 0))}" == "exactly 100"
 }
 
-test "a raised server costs its collector the longer spans, unless a limit refuses it" {
+test "a server that accepted the loss passes it on to its collector, unless a limit refuses it" {
   var collector = Summary.new("secret"), server = saw_clients(0, 5000)
   collector.merge(server)
-  server.resize(4096)
+  raise_accepting_loss(edit server, 4096)
   start = server.retained_since
   expect collector.merge_with_limits(server, earliest: at(11, 0)) fails :forgot_too_much(start)
   expect collector.count_since(at(11, 0)) succeeds
@@ -207,7 +276,7 @@ data Raising { live: Summary, larger: Summary }
 
 fn Raising.new(live: Summary) -> Raising {
   var larger = copy live
-  larger.resize(4096)
+  raise_accepting_loss(edit larger, 4096)
   Raising { live, larger }
 }
 
