@@ -51,19 +51,28 @@ The package uses no ports, so you pass it the time. A Summary is a plain value: 
 One summary alone can't tell them apart, because it only keeps the time that each client was last seen. A client who came on Monday and again on Tuesday looks just like one who first came on Tuesday. So save a copy when the new span begins, and compare the live summary with that.
 
 ```stet
-var live = Summary.new(secret)
-for client in ["ann", "bo", "cy"] { live.add(client, monday + 9h) }
-saved = live.encode()  // At midnight.
-for client in ["bo", "dee", "eve"] { live.add(client, tuesday + 9h) }
+import local/distinctsince { Summary }
 
-clients = live.compare_spans(tuesday, Summary.decode(saved, secret), monday) catch reason {
-  Log.line("can't compare the days: {reason}")
-  return
+const secret = "the same on every server"  // Read a long, random one from your settings.
+
+fn main() {
+  monday = Moment.from_seconds(1_799_020_800)
+  tuesday = monday + 24h
+
+  var live = Summary.new(secret)
+  for client in ["ann", "bo", "cy"] { live.add(client, monday + 9h) }
+  saved = live.encode()  // At midnight.
+  for client in ["bo", "dee", "eve"] { live.add(client, tuesday + 9h) }
+
+  clients = live.compare_spans(tuesday, Summary.decode(saved, secret), monday) catch reason {
+    Log.line("can't compare the days: {reason}")
+    return
+  }
+
+  Console.print("returning: {clients.shared}")  // exactly 1
+  Console.print("new: {clients.first_only}")  // exactly 2
+  Console.print("gone: {clients.second_only}")  // exactly 2
 }
-
-Console.print("returning: {clients.shared}")  // exactly 1
-Console.print("new: {clients.first_only}")  // exactly 2
-Console.print("gone: {clients.second_only}")  // exactly 2
 ```
 
 Here "new" means not seen in the copy's span, so it includes a client who last came on Sunday. To count who uses both of two services, compare their summaries in the same way. The two may also be one summary. If their sizes differ, both are taken at the smaller.
