@@ -23,8 +23,8 @@ fn main() {
     Log.line("left a server out: {reason}")
   }
 
-  Console.print("{here.count_since(now - 1m)}")  // exactly 1
-  Console.print("{here.count_since(now - 1h)}")  // exactly 2
+  Console.print("{here.count_since(now - 1m)}")                                     // exactly 1
+  Console.print("{here.count_since(now - 1h)}")                                     // exactly 2
   if here.look_back_for(2) is some(reach) { Console.print("{now - reach.since}") }  // 2400s
 }
 ```
@@ -70,7 +70,7 @@ fn main() {
   }
 
   Console.print("returning: {clients.shared}")  // exactly 1
-  Console.print("new: {clients.first_only}")  // exactly 2
+  Console.print("new: {clients.first_only}")    // exactly 2
   Console.print("gone: {clients.second_only}")  // exactly 2
 }
 ```
@@ -164,14 +164,34 @@ A merge is refused if the other summary is smaller, so a collector must never be
 A merge retains only the spans that both summaries did. So the spans that one server forgot for a raise are lost to its collector too, for good, or with an `earliest` limit that server is refused as `:forgot_too_much`. To keep the last hour throughout, raise a copy instead:
 
 ```stet
-var larger = copy live
-larger.resize(4096) catch :would_forget(since) {
-  larger.forget_before(since)
-  larger.resize(4096)
-}
+import local/distinctsince { Summary }
 
-// Give both all that arrives, and go on asking and sending `live`, until the copy has the last hour.
-if larger.retained_since <= now - 1h { live = larger }
+const secret = "the same on every server"  // Read a long, random one from your settings.
+
+fn main() {
+  start = Clock.now()
+  var live = Summary.new(secret)
+  for n in 0..2000 { live.add("client 0.{n}", start - n * 1800ms) }
+
+  var larger = copy live
+  larger.resize(4096) catch :would_forget(since) {
+    larger.forget_before(since)
+    larger.resize(4096)
+  }
+
+  for hour in 1..=2 {
+    now = start + hour * 1h
+    for n in 0..2000 {
+      live.add("client {hour}.{n}", now - n * 1800ms)
+      larger.add("client {hour}.{n}", now - n * 1800ms)
+    }
+
+    // Go on asking and sending `live`, until the copy has the last hour.
+    if larger.retained_since <= now - 1h { live = copy larger }
+  }
+
+  Console.print("{live.size}")  // 4096
+}
 ```
 
 Do that on every server, and when they've all switched, on the collector.
@@ -236,5 +256,6 @@ The proofs are about hashes, so two items that share one count as one. They can'
 - That the number of useful hashes grows only with the logarithm of the number of items. It can't be proved, since hashes that rise with time are all useful. Then only `forget_before` bounds it.
 - That each batch, including a change of size, gives back the memory that's no longer needed, however large the summary once was. test/memory.stet measures the heap.
 - The wording of counts and failures.
+- That the examples above build, and print what their comments say. Each is a program in examples/.
 
 The tests also compare the package with a model that remembers every sighting, and test/full_size.stet runs 20 million items through two servers, and changes their summary's size. That `look_back_for` gets a count of at least 1, and that a size or a hash is in its range, is checked at run time. The timings above were measured, and nothing checks them. Of the figures for comparisons, test/honest_errors.stet checks that each part is within twice its error 90% of the time, and that a few of the average errors stay under a limit.

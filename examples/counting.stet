@@ -17,7 +17,7 @@ fn main() {
     Log.line("left a server out: {reason}")
   }
 
-  Console.print("{here.count_since(now - 1m)}")  // exactly 1
-  Console.print("{here.count_since(now - 1h)}")  // exactly 2
+  Console.print("{here.count_since(now - 1m)}")                                     // exactly 1
+  Console.print("{here.count_since(now - 1h)}")                                     // exactly 2
   if here.look_back_for(2) is some(reach) { Console.print("{now - reach.since}") }  // 2400s
 }

@@ -21,7 +21,7 @@ fn main() {
     }
 
     // Go on asking and sending `live`, until the copy has the last hour.
-    if larger.retained_since <= now - 1h { live = larger }
+    if larger.retained_since <= now - 1h { live = copy larger }
   }
 
   Console.print("{live.size}")  // 4096

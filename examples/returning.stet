@@ -17,6 +17,6 @@ fn main() {
   }
 
   Console.print("returning: {clients.shared}")  // exactly 1
-  Console.print("new: {clients.first_only}")  // exactly 2
+  Console.print("new: {clients.first_only}")    // exactly 2
   Console.print("gone: {clients.second_only}")  // exactly 2
 }
