@@ -36,3 +36,64 @@ test "a collector can count its last 24 hours all through a raise" {
 
   expect server.live.size == 4096 and collector.live.size == 4096
 }
+
+type ClientsPerHour = Int where 0 <= it <= 12
+type Hours = Int where 1 <= it <= 4
+
+table ClockError | ahead_by: Duration {
+  slow           | -1m
+  right          | 0s
+  fast           | 1m
+}
+
+data DrawnServer {
+  clients_per_hour: ClientsPerHour,
+  clock: ClockError,
+  reports_every: Hours,
+  begins_after: Hours,
+}
+
+type DrawnServers = List<DrawnServer> where 1 <= it.size <= 3
+
+test "whatever its servers' traffic and timing, a raise costs a collector nothing of its day" (
+  drawn: DrawnServers,
+) {
+  var collector = Node { live: Summary.new(secret, 4) }
+  var servers = List.filled(drawn.size, collector), reported_sizes = List.filled(drawn.size, 4)
+
+  // This is given each visit once it has been reported, and has the new size all along.
+  var whole = Summary.new(secret, 16), unreported = List.filled(drawn.size, whole)
+
+  // After a day, it takes up to 4 hours to begin, 25 to switch, 3 to report and 25 to switch.
+  for hour in 1..=81 {
+    now = midnight + hour * 1h
+    for index, plan in drawn {
+      edit server = servers[index]
+      own_time = now + plan.clock.ahead_by
+      for n in 0..plan.clients_per_hour {
+        server.add("client {index}.{hour}.{n}", own_time - n * 1s)
+        unreported[index].add("client {index}.{hour}.{n}", own_time - n * 1s)
+      }
+
+      if hour == 24 + plan.begins_after { server.begin_raise(16) }
+      server.switch_if_ready(own_time)
+      expect server.live.count_since(own_time - 24h) succeeds
+
+      if hour % plan.reports_every == 0 {
+        expect collector.take_report(server.report(), now) succeeds
+        reported_sizes[index] = server.live.size
+        whole.merge(replace(edit unreported[index], Summary.new(secret, 16)))
+      }
+    }
+
+    if reported_sizes.all(size => size > collector.live.size) and collector.larger is none {
+      collector.begin_raise(16)
+    }
+
+    collector.switch_if_ready(now)
+    expect collector.live.smallest_hashes(now - 24h)
+      == whole.smallest_hashes(now - 24h).first_items(collector.live.size)
+  }
+
+  expect collector.live.size == 16 and servers.all(server => server.live.size == 16)
+}
