@@ -18,6 +18,7 @@ fn main() {
   there.add("bo", now - 10s)
 
   // Without limits, one server whose clock is wrong could spoil this summary for good.
+  // `earliest` has to reach as far back as you'll ever ask, which here is an hour.
   received = Summary.decode(there.encode(), secret.expose())
   here.merge_with_limits(received, earliest: now - 1h, latest: now + 1m) catch reason {
     Log.line("left a server out: {reason}")
@@ -161,13 +162,25 @@ A merge is refused if the other summary is smaller, so a collector must never be
 - **To lower the size, change the collector first,** and then the servers.
 - **To raise it, change every server first.** Change the collector last, once it has merged all that they sent at the old size.
 
-A merge retains only the spans that both summaries did. So the spans that one server forgot for a raise are lost to its collector too, for good, or with an `earliest` limit that server is refused as `:forgot_too_much`. To keep the last hour throughout, raise a copy instead:
+A merge retains only the spans that both summaries did, so whatever one server forgets for a raise, its collector would lose too. To avoid that, raise copies. First find **the longest span that any server or the collector needs.** If the servers only ask about an hour and the collector asks about a day, it's a day for all of them.
+
+1. The collector merges every report with an `earliest` limit of that span ago, before, during and after the raise.
+2. Each server copies its summary, and raises the copy, accepting the loss. It gives every visit to both, and goes on asking and sending the old one.
+3. Each server switches to its copy once that retains the longest span, and a little more in case its clock is ahead.
+4. When every server has had a report accepted at the new size, the collector raises a copy in the same way, and merges each report into both.
+5. The collector switches once its copy retains the longest span too.
+
+**That takes about twice the longest span,** once for the servers and once for the collector, plus the waits for their reports. So keeping a day takes about two days.
+
+**The `earliest` limit turns away a server that switched too soon,** as `:forgot_too_much`, and the collector keeps its spans. That server's new visits are then missing from the collector's counts, until it retains the longest span again. With a shorter limit, such as `now - 1h`, or with none, the report would be taken, and the collector would lose the rest of its day for good.
 
 ```stet
 import local/distinctsince { Summary }
 
 const secret = "the same on every server"  // Read a long, random one from your settings.
-const longest_span = 1h
+
+const longest_span = 24h  // The longest that any server or collector needs.
+const clock_margin = 1m   // How far a server's clock may be ahead of its collector's.
 
 // A server or a collector. It asks and sends `live`, and only has `larger` during a raise.
 type Node { live: Summary, larger: Summary? = none }
@@ -189,7 +202,7 @@ fn Node.add(edit self, client: Str, at: Moment) {
 
 fn Node.take_report(edit self, report: Summary, now: Moment) {
   earliest = now - longest_span
-  latest = now + 1m
+  latest = now + clock_margin
 
   // The copy goes first, so that `live` takes in nothing that the switch would lose.
   if edit @larger is some(larger) { larger.merge_with_limits(report, earliest, latest) }
@@ -197,7 +210,7 @@ fn Node.take_report(edit self, report: Summary, now: Moment) {
 }
 
 fn Node.switch_if_ready(edit self, now: Moment) {
-  if @larger is some(larger) and larger.retained_since <= now - longest_span {
+  if @larger is some(larger) and larger.retained_since <= now - longest_span - clock_margin {
     @live = larger
     @larger = none
   }
@@ -206,7 +219,7 @@ fn Node.switch_if_ready(edit self, now: Moment) {
 fn main() {
   start = Clock.now()
   var server = Node { live: Summary.new(secret) }, collector = Node { live: Summary.new(secret) }
-  for hour in 1..=26 {
+  for hour in 1..=72 {
     now = start + hour * 1h
     for n in 0..2000 { server.add("client {hour}.{n}", now - n * 1800ms) }
     if hour == 24 { server.begin_raise(4096) }
@@ -227,10 +240,9 @@ fn main() {
   }
 
   Console.print("{server.live.size} and {collector.live.size}")  // 4096 and 4096
+  Console.print("{collector.live.count_since(start + 48h)}")     // about 48,917 ± 732
 }
 ```
-
-Do that on every server, and when they've all switched, on the collector.
 
 ## What's proved
 These hold at every size, after any adds, merges, forgetting and changes of size, in any order. proved.stet, comparing.stet, resizing.stet and twins.stet have the laws that compare summaries.

@@ -12,6 +12,7 @@ fn main() {
   there.add("bo", now - 10s)
 
   // Without limits, one server whose clock is wrong could spoil this summary for good.
+  // `earliest` has to reach as far back as you'll ever ask, which here is an hour.
   received = Summary.decode(there.encode(), secret.expose())
   here.merge_with_limits(received, earliest: now - 1h, latest: now + 1m) catch reason {
     Log.line("left a server out: {reason}")

@@ -3,7 +3,7 @@ import system { FakeLog, FakeStdout }
 test "the example of raising a copy prints what its comments say" {
   var stdout = FakeStdout.new()
   code = with Console = edit stdout, Log = FakeLog.new() { main() }
-  expect code == 0 and stdout.out.utf8_lossy() == "4096 and 4096\n"
+  expect code == 0 and stdout.out.utf8_lossy() == "4096 and 4096\nabout 48,917 ± 732\n"
 }
 
 const midnight = Moment.from_seconds(1_799_280_000)  // The start of 7 January 2027.
@@ -35,6 +35,33 @@ test "a collector can count its last 24 hours all through a raise" {
   }
 
   expect server.live.size == 4096 and collector.live.size == 4096
+}
+
+test "a server that switches after an hour is turned away until it has a day again" {
+  var server = Node { live: Summary.new(secret) }, collector = Node { live: Summary.new(secret) }
+  for hour in 1..=48 {
+    now = server.serve_hour(hour)
+    if hour == 24 { server.begin_raise(4096) }
+    if hour == 25 {
+      server.live = server.larger.take() else panic("the raise has begun")
+    }
+
+    if 25 <= hour < 48 {
+      before = collector.live.count_since(now - 24h)
+      expect collector.take_report(server.report(), now) fails :forgot_too_much(_)
+      expect collector.live.count_since(now - 24h) == before
+    } else {
+      expect collector.take_report(server.report(), now) succeeds
+    }
+  }
+}
+
+test "once a collector has begun its raise, it takes nothing from a report of the old size" {
+  var server = Node { live: Summary.new(secret) }, collector = Node { live: Summary.new(secret) }
+  server.add("ann", midnight)
+  collector.begin_raise(4096)
+  expect collector.take_report(server.report(), midnight) fails :smaller_size
+  expect collector.live.sightings().is_empty()
 }
 
 type ClientsPerHour = Int where 0 <= it <= 12

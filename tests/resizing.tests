@@ -271,7 +271,7 @@ test "a server that accepted the loss passes it on to its collector, unless a li
   expect collector.count_since(at(11, 0)) fails Forgotten { retained_since: start }
 }
 
-// A summary that's being raised in the README's way, by a copy that takes over once it has enough.
+// A summary that's being raised by a copy that takes over once it has enough.
 data Raising { live: Summary, larger: Summary }
 
 fn Raising.new(live: Summary) -> Raising {
