@@ -32,3 +32,40 @@ test "a client whose only visit is in Tuesday's first second is new" {
   days.save_at_midnight()  // A second late.
   expect days.exact_parts() == [0, 1, 1]
 }
+
+type Client = ann | bo | cy | dee
+type Server = east | west
+
+table When           | after_monday_starts: Duration {
+  end_of_sunday      | -1us
+  start_of_monday    | 0s
+  end_of_monday      | 24h - 1us
+  start_of_tuesday   | 24h
+  end_of_tuesday     | 48h - 1us
+  start_of_wednesday | 48h
+}
+
+type Step = visit(Server, Client, When) | report(Server)
+
+test "only the times of visits matter, however late they're recorded and reported" (
+  steps: List<Step>,
+) {
+  now = tuesday + 48h
+  var servers = [Days {}, Days {}], collector = Days {}
+  var on_monday = Set<Client>(), on_tuesday = Set<Client>()
+  collector.save_at_midnight()
+  for step in steps + [:report(:east), :report(:west)] {
+    match step {
+      :visit(server, client, when) => {
+        servers[Int(server)].add(client.name, monday + when.after_monday_starts)
+        if when is :start_of_monday | :end_of_monday { on_monday.add(client) }
+        if when is :start_of_tuesday | :end_of_tuesday { on_tuesday.add(client) }
+      }
+      :report(server) => collector.take_report(servers[Int(server)].report(), now)
+    }
+  }
+
+  returning = on_tuesday.intersection(on_monday).size
+  expect collector.exact_parts()
+    == [returning, on_tuesday.size - returning, on_monday.size - returning]
+}
