@@ -49,7 +49,7 @@ demo/main.stet does the same with an hour of traffic, where a count reads `about
 The package uses no ports, so you pass it the time. A Summary is a plain value: to use one from several tasks, keep it in a shared type of your own.
 
 ## New and returning clients
-One summary alone can't tell them apart, because it only keeps the time that each client was last seen. A client who came on Monday and again on Tuesday looks just like one who first came on Tuesday. So save a copy when the new span begins, and compare the live summary with that.
+One summary alone can't tell them apart, because it only keeps the time that each client was last seen. A client who came on Monday and again on Tuesday looks just like one who first came on Tuesday. So keep a summary for each day, and **let the time of each visit choose its summary.** A server goes on reporting its earlier days, and the collector merges each into its own summary of that day. It then doesn't matter how late, or in what order, a visit is recorded or reported.
 
 ```stet
 import local/distinctsince { Comparison, Summary }
@@ -59,40 +59,69 @@ const secret = "the same on every server"  // Read a long, random one from your 
 const monday = Moment.from_seconds(1_799_020_800)  // The start of 4 January 2027.
 const tuesday = monday + 24h
 
-type Days { live: Summary = Summary.new(secret), saved: List<u8> = [] }
+// Each server has one of these, and so does the collector.
+type Days {
+  summaries: Map<Moment, Summary> = Map(),  // By the start of the day, in UTC.
+  blank: Summary = Summary.new(secret),     // Stands for a day that has no summary.
+}
 
-fn Days.add(edit self, client: Str, at: Moment) { @live.add(client, at) }
+type Report = List<(Moment, List<u8>)>
 
-fn Days.save_at_midnight(edit self) { @saved = @live.encode() }
+fn Days.add(edit self, client: Str, at: Moment) {
+  @summaries.get_or_insert(at.round_down(24h), @blank).add(client, at)
+}
 
-fn Days.report(self) -> List<u8> { @live.encode() }
+fn Days.report(self) -> Report { @summaries.map((day, summary) => (day, summary.encode())) }
 
-fn Days.take_report(edit self, report: [u8], now: Moment) {
-  @live.merge_with_limits(Summary.decode(report, secret), earliest: monday, latest: now + 1m)
+fn Days.take_report(edit self, report: Report, now: Moment) {
+  for (day, encoded) in report {
+    edit summary = @summaries.get_or_insert(day, @blank)
+    {
+      received = Summary.decode(encoded, secret)
+      summary.merge_with_limits(received, earliest: day, latest: now + 1m)
+    } catch reason {
+      Log.line("left a server out of {day}: {reason}")
+    }
+  }
+}
+
+// From then on, comparing an older day is refused, so it can't pass for one with no visits.
+fn Days.forget_before(edit self, first_day: Moment) {
+  @summaries.retain((day, _) => day >= first_day)
+  @blank.forget_before(first_day)
 }
 
 fn Days.compare(self, day: Moment, earlier_day: Moment) -> Comparison {
-  @live.compare_spans(day, Summary.decode(@saved, secret), earlier_day)
+  later = @summaries.get(day) else @blank
+  earlier = @summaries.get(earlier_day) else @blank
+  later.compare_spans(day, earlier, earlier_day)
 }
 
 fn main() {
-  var days = Days {}
-  for client in ["ann", "bo", "cy"] { days.add(client, monday + 9h) }
-  days.save_at_midnight()
-  for client in ["bo", "dee", "eve"] { days.add(client, tuesday + 9h) }
+  var server = Days {}, collector = Days {}
+  for client in ["ann", "bo"] { server.add(client, tuesday - 10s) }
+  server.add("cy", tuesday)
+  collector.take_report(server.report(), tuesday + 30s)
+  server.add("bo", tuesday + 9h)
+  collector.take_report(server.report(), tuesday + 9h + 1m)
+  collector.forget_before(monday)
 
-  clients = days.compare(tuesday, monday) catch reason {
+  clients = collector.compare(tuesday, monday) catch reason {
     Log.line("can't compare the days: {reason}")
     return
   }
 
   Console.print("returning: {clients.shared}")  // exactly 1
-  Console.print("new: {clients.first_only}")    // exactly 2
-  Console.print("gone: {clients.second_only}")  // exactly 2
+  Console.print("new: {clients.first_only}")    // exactly 1
+  Console.print("gone: {clients.second_only}")  // exactly 1
 }
 ```
 
-Here "new" means not seen in the copy's span, so it includes a client who last came on Sunday. To count who uses both of two services, compare their summaries in the same way. The two may also be one summary. If their sizes differ, both are taken at the smaller.
+Here "new" means not seen on Monday, so it includes a client who last came on Sunday. Even an exact answer only covers the visits that have been reported so far, and a later report can change it. So don't forget a day, on a server or the collector, until all its visits have been reported.
+
+**A saved copy is only enough if it has every one of Monday's visits, and none of Tuesday's.** That's so on a single server that records its visits in order of time, and saves the copy just before it adds the first one at midnight or later. It can then ask `live.compare_spans(tuesday, saved_copy, monday)`. It isn't so on a collector, which always lags its servers, or when a timer saves the copy. The parts can then be wrong, and still say "exactly".
+
+To count who uses both of two services, compare their summaries in the same way. The two may also be one summary. If their sizes differ, both are taken at the smaller.
 
 The shared part and a span's own part add up to that span's count. All three parts are exact if each span has fewer hashes than the size. If a span is empty, its two parts are exactly 0, and the other's own part is just its count. Any other part has an error of at least 1, even if it reads 0, and unlike a count it may fall as more is seen.
 

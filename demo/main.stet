@@ -1,6 +1,6 @@
 // Two servers each summarize an hour of requests. One sends its summary to the other, which refuses
 // a third whose clock is wrong. An operator then asks about spans that nobody chose beforehand,
-// and tells new clients from returning ones by a copy that was saved 20 minutes ago.
+// and tells the new clients of the last 20 minutes from returning ones.
 import distinctsince { Summary }
 import random
 
@@ -11,23 +11,28 @@ fn main() {
   now = Clock.now()
   var east = Summary.new(secret), west = Summary.new(secret)
 
-  saved_at = now - 20m
-  var saved = List<u8>(), rng = random.new(1)
+  // Each server also has a summary of just the visits before the last 20 minutes. A visit's own
+  // time decides whether it's in there, so it doesn't matter how late it's recorded or sent.
+  boundary = now - 20m
+  var east_earlier = Summary.new(secret), west_earlier = Summary.new(secret)
 
   // These are only kept to show how good the estimates are.
-  var last_seen = Map<Text, Moment>(), seen_before_saving = Set<Text>()
+  var last_seen = Map<Text, Moment>(), seen_earlier = Set<Text>()
+
+  var rng = random.new(1)
   for age in reverse 0..36_000 {
     at = now - age * 100ms
-    if at == saved_at {
-      var both = copy east
-      both.merge(west)
-      saved = both.encode()
-      seen_before_saving = Set.of(last_seen.keys())
+    client = "client {rng.below(40_000)}"
+    if rng.chance(0.5) {
+      east.add(client, at)
+      if at < boundary { east_earlier.add(client, at) }
+    } else {
+      west.add(client, at)
+      if at < boundary { west_earlier.add(client, at) }
     }
 
-    client = "client {rng.below(40_000)}"
-    if rng.chance(0.5) { east.add(client, at) } else { west.add(client, at) }
     last_seen[client] = at
+    if at < boundary { seen_earlier.add(client) }
   }
 
   // North's clock is a day ahead, so its clients would count in every span until tomorrow.
@@ -54,11 +59,14 @@ fn main() {
     Console.print("10,000 clients takes about {(now - reach.since) / 1m} min.")
   }
 
-  // The live summary only knows when a client was last seen. The copy knows who had come before.
-  clients = east.compare_spans(saved_at, Summary.decode(saved, secret), now - 1h)
-  returning = last_seen.count((client, at) => at >= saved_at and seen_before_saving.has(client))
-  new = last_seen.size - seen_before_saving.size
-  gone = seen_before_saving.size - returning
+  // The live summary only knows when a client was last seen. The earlier ones know who had come
+  // before, though West's only arrives now, 20 minutes after its last visit.
+  received = Summary.decode(west_earlier.encode(), secret)
+  east_earlier.merge_with_limits(received, earliest: now - 1h, latest: boundary)
+  clients = east.compare_spans(boundary, east_earlier, now - 1h)
+  returning = last_seen.count((client, at) => at >= boundary and seen_earlier.has(client))
+  new = last_seen.size - seen_earlier.size
+  gone = seen_earlier.size - returning
   Console.print("The last 20 min against the 40 before:")
   Console.print("  Returning: {clients.shared} (really {returning.with_commas()})")
   Console.print("  New: {clients.first_only} (really {new.with_commas()})")
