@@ -27,3 +27,40 @@ test "a restarted server counts its past from saved bytes, or refuses to, and st
   expect_report_accepted(edit collector, server, at(56))
   expect "{collector.count_since(at(0))}" == "exactly 2"
 }
+
+type Client = ann | bo | cy
+type Step = visit(Client) | report | restart_with_bytes | restart_without_bytes
+
+test "after any restarts, no count is too low as long as every visit was saved or sent" (
+  steps: List<Step>,
+) {
+  var server = Server.start(none, at(0)), collector = Summary.new(secret)
+  var last_seen = Map<Client, Int>(), last_loss = 0
+  for minute, step in steps {
+    is_reporting = step is :report | :restart_without_bytes
+    if is_reporting { expect_report_accepted(edit collector, server, at(minute)) }
+
+    match step {
+      :visit(client) => {
+        server.live.add(client.name, at(minute))
+        last_seen[client] = minute
+      }
+      :report => {}
+      :restart_with_bytes => server = Server.start(server.save(), at(minute))
+      :restart_without_bytes => {
+        server = Server.start(none, at(minute))
+        last_loss = minute
+      }
+    }
+
+    for since in 0..=minute {
+      truth = last_seen.count((_, seen) => seen >= since)
+      if is_reporting { expect collector.count_since(at(since)).count == truth }
+      if since < last_loss {
+        expect server.own_summary().count_since(at(since)) fails Forgotten { .. }
+      } else {
+        expect server.own_summary().count_since(at(since)).count == truth
+      }
+    }
+  }
+}
