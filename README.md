@@ -168,6 +168,67 @@ The whole summary is taken or refused, and no time is altered. The limits hold f
 
 The limits don't notice a clock that's slow, or one that's wrong by less than they allow. Nor do they check the times that you add yourself, or that your summary already has.
 
+## Restarting a server
+**With saved bytes,** decode them and carry on. Save them before each report, and when the server stops.
+
+**Without them,** or if they're damaged, make a new summary, and note the time. A new summary retains all of the past though it saw none of it, so it would undercount a span from before the restart. Have the server ask a copy that forgets before that time, which refuses such a span as `Forgotten`. But **send the summary that didn't forget,** so that the collector takes the report and keeps every span. The copy would be refused as `:forgot_too_much`, or with no `earliest` limit would cost the collector its past.
+
+```stet
+import local/distinctsince { Summary }
+
+const secret = "the same on every server"  // Read a long, random one from your settings.
+const size = 1024                          // At least the collector's.
+
+// `counting_since` is when `live` began empty, so it knows nothing of the time before.
+type Server { live: Summary, counting_since: Moment }
+
+// Save the two together, or a second restart would hide what the first one lost.
+data Saved { encoded: List<u8>, counting_since: Moment }
+
+fn Server.start(saved: Saved?, now: Moment) -> Server {
+  found = saved else return Server { live: Summary.new(secret, size), counting_since: now }
+  Server { live: Summary.decode(found.encoded, secret), counting_since: found.counting_since }
+}
+
+fn Server.save(self) -> Saved {
+  Saved { encoded: @live.encode(), counting_since: @counting_since }
+}
+
+fn Server.report(self) -> List<u8> { @live.encode() }
+
+// The server's own counts, looks back and comparisons all ask this copy, which is never sent.
+fn Server.own_summary(self) -> Summary {
+  var own = copy @live
+  own.forget_before(@counting_since)
+  own
+}
+
+fn main() {
+  eleven = Moment.from_seconds(1_799_319_600)  // 11:00 on 7 January 2027.
+  var server = Server.start(none, eleven)
+  server.live.add("ann", eleven + 10m)
+  saved = server.save()
+  var collector = Summary.decode(server.report(), secret)
+
+  // With saved bytes.
+  server = Server.start(saved, eleven + 50m)
+  server.live.add("bo", eleven + 55m)
+  Console.print("{server.own_summary().count_since(eleven)}")  // exactly 2
+
+  // Without them.
+  server = Server.start(none, eleven + 50m)
+  server.live.add("bo", eleven + 55m)
+  _ = server.own_summary().count_since(eleven) catch _ { Console.print("refused") }  // refused
+  Console.print("{server.own_summary().count_since(eleven + 50m)}")                  // exactly 1
+
+  report = Summary.decode(server.report(), secret)
+  collector.merge_with_limits(report, earliest: eleven, latest: eleven + 1h)
+  Console.print("{collector.count_since(eleven)}")  // exactly 2
+}
+```
+
+**Visits that were neither saved nor sent are missing, and a count can't show that.** It may even say "exactly". If the saved bytes are older than the last report, the visits in between are missing from the server's own counts in the same way, though its collector has them.
+
 ## What a caller has to check
 - **Numbers that an operator types.** A count below 1 for `look_back_for`, or a size below 3 for `new` or `resize`, is a panic.
 - **Who sees the counts.** Someone who can add items and watch the count learns which have small hashes, even without the secret. Sending just those again inflates a later count. Someone who can compare a summary with one of their own choosing may learn whether it saw a certain item.
@@ -350,5 +411,6 @@ The proofs are about hashes, so two items that share one count as one. They can'
 - That each batch, including a change of size, gives back the memory that's no longer needed, however large the summary once was. test/memory.stet measures the heap.
 - The wording of counts and failures.
 - That the examples above build, and print what their comments say. Each is a program in examples/.
+- That their ways of finding returning clients, restarting and raising copies work. Tests follow each with generated visits and reports.
 
 The tests also compare the package with a model that remembers every sighting, and test/full_size.stet runs 20 million items through two servers, and changes their summary's size. That `look_back_for` gets a count of at least 1, and that a size or a hash is in its range, is checked at run time. The timings above were measured, and nothing checks them. Of the figures for comparisons, test/honest_errors.stet checks that each part is within twice its error 90% of the time, and that a few of the average errors stay under a limit.

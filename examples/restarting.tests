@@ -1,4 +1,11 @@
 import distinctsince { Forgotten }
+import system { FakeLog, FakeStdout }
+
+test "the example of restarting prints what its comments say" {
+  var stdout = FakeStdout.new()
+  code = with Console = edit stdout, Log = FakeLog.new() { main() }
+  expect code == 0 and stdout.out.utf8_lossy() == "exactly 2\nrefused\nexactly 1\nexactly 2\n"
+}
 
 // Minutes past 11:00 on 7 January 2027.
 fn at(minute: Int) -> Moment { Moment.from_seconds(1_799_280_000) + 11h + minute * 1m }
@@ -25,6 +32,20 @@ test "a restarted server counts its past from saved bytes, or refuses to, and st
 
   expect "{server.own_summary().count_since(at(50))}" == "exactly 1"
   expect_report_accepted(edit collector, server, at(56))
+  expect "{collector.count_since(at(0))}" == "exactly 2"
+}
+
+test "the collector lacks visits that were neither saved nor sent, and the server any unsaved" {
+  var server = Server.start(none, at(0)), collector = Summary.new(secret)
+  server.live.add("saved", at(10))
+  saved = server.save()
+  server.live.add("only sent", at(20))
+  expect_report_accepted(edit collector, server, at(30))
+  server.live.add("neither", at(40))
+
+  server = Server.start(saved, at(50))
+  expect_report_accepted(edit collector, server, at(56))
+  expect "{server.own_summary().count_since(at(0))}" == "exactly 1"
   expect "{collector.count_since(at(0))}" == "exactly 2"
 }
 
