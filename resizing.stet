@@ -60,7 +60,6 @@ pub fn raising_needs_exact_spans(edit summary: Summary, size: SketchSize, since:
   }
 
   proof exact_unless_full(summary, summary.retained_since)
-  proof if since >= summary.retained_since { exact_unless_full(summary, since) }
   summary.resize(size)
   proof if since >= summary.retained_since
       and summary.smallest_hashes(since) returns after

@@ -168,6 +168,5 @@ pub proof fn covers_few(kept: [Sighting], covered: [Sighting], since: Moment, si
   claim covered.size < size
 
   in_span = kept.filter(each => each.at >= since)
-  prove every each in covered { was_seen(kept, each.hash, since) }
   pigeonhole(covered, each => each.hash, in_span.map(each => each.hash))
 }
