@@ -270,13 +270,13 @@ A merge is refused if the other summary is smaller, so a collector must never be
 
 A merge retains only the spans that both summaries did, so whatever one server forgets for a raise, its collector would lose too. To avoid that, raise copies. First find **the longest span that any server or the collector needs.** If the servers only ask about an hour and the collector asks about a day, it's a day for all of them.
 
-1. The collector merges every report with an `earliest` limit of that span ago, before, during and after the raise.
+1. The collector merges every report with an `earliest` limit that reaches back that far, such as `now - 24h`. It does so before, during and after the raise.
 2. Each server copies its summary, and raises the copy, accepting the loss. It gives every visit to both, and goes on asking and sending the old one.
 3. Each server switches to its copy once that retains the longest span, and a little more in case its clock is ahead.
 4. When every server has had a report accepted at the new size, the collector raises a copy in the same way, and merges each report into both.
 5. The collector switches once its copy retains the longest span too.
 
-**That takes about twice the longest span,** once for the servers and once for the collector, plus the waits for their reports. So keeping a day takes about two days.
+**That takes about twice the longest span,** once for the servers and once for the collector, plus the waits for their reports. So keeping a day takes about two days. A server or collector that loses its copy in a restart has to make a new one, and wait again.
 
 **The `earliest` limit turns away a server that switched too soon,** as `:forgot_too_much`, and the collector keeps its spans. That server's new visits are then missing from the collector's counts, until it retains the longest span again. With a shorter limit, such as `now - 1h`, or with none, the report would be taken, and the collector would lose the rest of its day for good.
 
