@@ -4,12 +4,7 @@ import random
 import ./model {
   Limits, SmallHash, SmallSighting, SmallSize, SmallTime, Span, second, seen, widened,
 }
-
-fn summary_of(sightings: [Sighting], size: SketchSize = 3) -> Summary {
-  var summary = Summary.new("secret", size)
-  for sighting in sightings { summary.add_hash(sighting.hash, sighting.at) }
-  summary
-}
+import ./tests/helpers { decoded_copy, expect_resize, parts_of, summary_of }
 
 test "a span starts at its moment, and includes it" {
   summary = summary_of([seen(7, 1), seen(5, 2), seen(9, 3), seen(8, 3)])
@@ -147,14 +142,14 @@ test "a decoded summary has its size, its retained span and its hashes" {
   var sent = Summary.new("secret", 5)
   sent.add("ann", second(7))
   sent.forget_before(second(2))
-  var received = Summary.decode(sent.encode(), "secret")
+  var received = decoded_copy(sent)
   received.add("ann", second(8))
   expect received.size == 5 and received.retained_since == second(2)
   expect received.sightings() == [seen(sent.hash("ann"), 8)]
 }
 
 fn expect_to_arrive_whole(sent: Summary) {
-  received = Summary.decode(sent.encode(), "secret")
+  received = decoded_copy(sent)
   expect received.size == sent.size and received.retained_since == sent.retained_since
   expect received.sightings() == sent.sightings()
 }
@@ -175,7 +170,7 @@ test "times arrive to the microsecond" {
   )
   var sent = summary_of([Sighting { hash: 1, at: at - 1us }, Sighting { hash: 2, at }])
   sent.forget_before(at - 1us)
-  received = Summary.decode(sent.encode(), "secret")
+  received = decoded_copy(sent)
   expect received.retained_since == at - 1us
   expect received.smallest_hashes(at - 1us) == [1, 2] and received.smallest_hashes(at) == [2]
 }
@@ -299,7 +294,7 @@ fn Peer.summary(self, size: SketchSize) -> Summary {
   var summary = summary_of(widened(@sightings), size + Int(@is_larger))
   if @is_settled { summary.settle() }
   if @forgets_before is some(at) { summary.forget_before(second(at)) }
-  if @is_sent { Summary.decode(summary.encode(), "secret") } else { summary }
+  if @is_sent { decoded_copy(summary) } else { summary }
 }
 
 type Step =
@@ -348,7 +343,7 @@ test "a summary agrees with one that remembers everything" (steps: List<Step>) {
         size = new_size
       }
       :settle => summary.settle()
-      :send => summary = Summary.decode(summary.encode(), "secret")
+      :send => summary = decoded_copy(summary)
     }
 
     history.retain(sighting => sighting.at >= retained)
@@ -376,17 +371,6 @@ fn expect_merge_with_limits(
   }
 
   expect summary.encode() == expected.encode()
-}
-
-// The change of size is refused for this reason and changes nothing, or else is accepted.
-fn expect_resize(edit summary: Summary, size: SketchSize, refusal: ResizeError?) {
-  if refusal is some(reason) {
-    before = summary.encode()
-    expect summary.resize(size) fails ResizeError(given) and given == reason
-    expect summary.encode() == before
-  } else {
-    expect summary.resize(size) succeeds
-  }
 }
 
 // Forgets what the model says is in the way of the change, and returns the retained span's start.
@@ -492,7 +476,7 @@ fn expect_comparison(a: Summary, a_span: Span, b: Summary, b_span: Span) {
   expect found.shared.count + found.first_only.count == fresh_a.count_since(second(0)).count
   expect found.shared.count + found.second_only.count == fresh_b.count_since(second(0)).count
 
-  parts = [found.shared, found.first_only, found.second_only]
+  parts = parts_of(found)
   expect parts.map(part => part.is_exact) == model.exact_parts(a_span, b_span, size)
   for index, truth in model.true_parts(a_span, b_span) {
     part = parts[index]

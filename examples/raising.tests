@@ -1,12 +1,11 @@
 import system { FakeLog, FakeStdout }
+import /tests/helpers { midnight }
 
 test "the example of raising a copy prints what its comments say" {
   var stdout = FakeStdout.new()
   code = with Console = edit stdout, Log = FakeLog.new() { main() }
   expect code == 0 and stdout.out.utf8_lossy() == "4096 and 4096\nabout 48,917 ± 732\n"
 }
-
-const midnight = Moment.from_seconds(1_799_280_000)  // The start of 7 January 2027.
 
 fn Node.report(self) -> Summary { Summary.decode(@live.encode(), secret) }
 

@@ -1,4 +1,5 @@
 import system { FakeLog, FakeStdout }
+import /tests/helpers { exact_counts }
 
 test "the example of new and returning clients prints what its comments say" {
   var stdout = FakeStdout.new()
@@ -7,12 +8,7 @@ test "the example of new and returning clients prints what its comments say" {
 }
 
 // How many of Tuesday's clients are returning and new, and how many of Monday's are gone.
-fn Days.exact_parts(self) -> List<Int> {
-  found = @compare(tuesday, monday)
-  parts = [found.shared, found.first_only, found.second_only]
-  expect parts.all(part => part.is_exact)
-  parts.map(part => part.count)
-}
+fn Days.exact_parts(self) -> List<Int> { exact_counts(@compare(tuesday, monday)) }
 
 test "a visit on Monday counts for Monday, though it's reported on Tuesday" {
   var server = Days {}, collector = Days {}

@@ -1,39 +1,21 @@
 // Comparisons of two spans, as an operator's program in another package would make them.
-import distinctsince { CompareError, Comparison, Estimate, Hash, Summary, default_size }
-
-const midnight = Moment.from_seconds(1_799_280_000)  // The start of 7 January 2027.
-
-fn at(hour: Int, minute: Int) -> Moment { midnight + hour * 1h + minute * 1m }
-
-// It sees client n at n seconds past midnight, for each n from `from` up to `to`.
-fn saw_clients(from: Int, to: Int, size: Int = default_size) -> Summary {
-  var summary = Summary.new("secret", size)
-  for n in from..to { summary.add("client {n}", midnight + n * 1s) }
-  summary
+import distinctsince { CompareError, Comparison, Estimate, Hash, Sighting, Summary }
+import ./helpers {
+  arrival, at, decoded_copy, exact_counts, forgot_before, midnight, parts_of, saw_clients,
+  summary_of,
 }
 
 fn saw_hashes(hashes: [Hash]) -> Summary {
-  var summary = Summary.new("secret", 3)
-  for hash in hashes { summary.add_hash(hash, midnight) }
-  summary
+  summary_of(hashes.map(hash => Sighting { hash, at: at(11, 0) }))
 }
 
-fn since_midnight(first: Summary, second: Summary) -> Comparison {
-  first.compare_spans(midnight, second, midnight)
-}
-
-fn parts(found: Comparison) -> List<Estimate> {
-  [found.shared, found.first_only, found.second_only]
-}
-
-fn exact_counts(found: Comparison) -> List<Int> {
-  expect parts(found).all(part => part.is_exact and part.standard_error == 0.0)
-  parts(found).map(part => part.count)
+fn since_eleven(first: Summary, second: Summary) -> Comparison {
+  first.compare_spans(at(11, 0), second, at(11, 0))
 }
 
 fn inexact_counts(found: Comparison) -> List<Int> {
-  expect parts(found).all(part => not part.is_exact and part.standard_error >= 1.0)
-  parts(found).map(part => part.count)
+  expect parts_of(found).all(part => not part.is_exact and part.standard_error >= 1.0)
+  parts_of(found).map(part => part.count)
 }
 
 test "two services are compared over spans that may start at different moments" {
@@ -51,7 +33,7 @@ test "a saved copy tells new clients from returning ones, which the live summary
   monday = midnight - 24h
   var live = Summary.new("secret")
   for client in ["ann", "bo", "cy"] { live.add(client, monday + 9h) }
-  saved = Summary.decode(live.encode(), "secret")
+  saved = decoded_copy(live)
   for client in ["bo", "dee", "eve"] { live.add(client, at(9, 0)) }
 
   expect exact_counts(live.compare_spans(midnight, saved, monday)) == [1, 2, 2]
@@ -61,11 +43,11 @@ test "a saved copy tells new clients from returning ones, which the live summary
 test "the parts are exact until one span has as many clients as the size" {
   var first = saw_clients(0, 1023)
   second = saw_clients(1000, 2023)
-  expect exact_counts(since_midnight(first, second)) == [23, 1000, 1000]
+  expect exact_counts(since_eleven(first, second)) == [23, 1000, 1000]
 
-  first.add("one more", midnight)
-  counts = inexact_counts(since_midnight(first, second))
-  expect counts[0] + counts[1] == first.count_since(midnight).count
+  first.add("one more", at(11, 0))
+  counts = inexact_counts(since_eleven(first, second))
+  expect counts[0] + counts[1] == first.count_since(at(11, 0)).count
   expect counts[0] + counts[2] == 1023
 }
 
@@ -73,25 +55,19 @@ test "summaries of different sizes are compared at the smaller, in either order"
   large = saw_clients(0, 1023)
   small = saw_clients(1000, 2023, 256)
   shrunk = saw_clients(0, 1023, 256)
-  counts = inexact_counts(since_midnight(large, small))
-  expect counts[0] + counts[1] == shrunk.count_since(midnight).count
-  expect since_midnight(large, small) == since_midnight(shrunk, small)
-  expect since_midnight(small, large) == since_midnight(small, shrunk)
+  counts = inexact_counts(since_eleven(large, small))
+  expect counts[0] + counts[1] == shrunk.count_since(at(11, 0)).count
+  expect since_eleven(large, small) == since_eleven(shrunk, small)
+  expect since_eleven(small, large) == since_eleven(small, shrunk)
 }
 
 test "an empty span has two exact parts, and leaves the other its count" {
   empty = Summary.new("secret")
   busy = saw_clients(0, 50_000)
   zero = Estimate { count: 0, standard_error: 0.0, is_exact: true }
-  expect parts(since_midnight(empty, busy)) == [zero, zero, busy.count_since(midnight)]
-  expect parts(since_midnight(busy, empty)) == [zero, busy.count_since(midnight), zero]
-  expect exact_counts(since_midnight(empty, empty)) == [0, 0, 0]
-}
-
-fn forgot_before(moment: Moment, secret: Str = "secret") -> Summary {
-  var summary = Summary.new(secret)
-  summary.forget_before(moment)
-  summary
+  expect parts_of(since_eleven(empty, busy)) == [zero, zero, busy.count_since(at(11, 0))]
+  expect parts_of(since_eleven(busy, empty)) == [zero, busy.count_since(at(11, 0)), zero]
+  expect exact_counts(since_eleven(empty, empty)) == [0, 0, 0]
 }
 
 test "a forgotten span is refused, and the first is blamed before the second" {
@@ -112,55 +88,55 @@ test "different secrets are blamed before anything else" {
 test "a span whose hashes are all above the other's sketch is too uneven, in either order" {
   full = saw_hashes([10, 20, 30, 40])
   above = saw_hashes([each(31, 40)])
-  expect since_midnight(full, above) fails :too_uneven
-  expect since_midnight(above, full) fails :too_uneven
+  expect since_eleven(full, above) fails :too_uneven
+  expect since_eleven(above, full) fails :too_uneven
 }
 
 test "one hash within the other's sketch is enough to compare" {
   full = saw_hashes([10, 20, 30, 40])
-  count = full.count_since(midnight).count
-  expect inexact_counts(since_midnight(full, saw_hashes([30]))) == [1, count - 1, 0]
-  expect inexact_counts(since_midnight(full, saw_hashes([25]))) == [0, count, 1]
+  count = full.count_since(at(11, 0)).count
+  expect inexact_counts(since_eleven(full, saw_hashes([30]))) == [1, count - 1, 0]
+  expect inexact_counts(since_eleven(full, saw_hashes([25]))) == [0, count, 1]
 }
 
 test "the largest count that there can be doesn't overflow" {
   lowest = saw_hashes([0, 1, 2])
-  expect inexact_counts(since_midnight(lowest, lowest)) == [6_148_914_691_236_517_205, 0, 0]
+  expect inexact_counts(since_eleven(lowest, lowest)) == [6_148_914_691_236_517_205, 0, 0]
 }
 
 // The summary of the same clients, after it's been merged from two halves, sent, or made to forget.
-fn roundabout(from: Int, to: Int, earliest: Moment) -> List<Summary> {
+fn roundabout(from: Int, to: Int) -> List<Summary> {
   middle = (from + to) / 2
   var merged = saw_clients(middle, to), forgetful = saw_clients(from - 5000, to)
   merged.merge(saw_clients(from, middle))
-  forgetful.forget_before(earliest)
-  [merged, Summary.decode(saw_clients(from, to).encode(), "secret"), forgetful]
+  forgetful.forget_before(arrival(from))
+  [merged, decoded_copy(saw_clients(from, to)), forgetful]
 }
 
 test "spans with no client in common share 0, however their summaries came about" {
   first = saw_clients(0, 50_000)
   second = saw_clients(50_000, 100_000)
-  later = midnight + 50_000s
-  found = first.compare_spans(midnight, second, later)
+  later = arrival(50_000)
+  found = first.compare_spans(at(11, 0), second, later)
   expect inexact_counts(found)[0] == 0
 
-  for other in roundabout(0, 50_000, midnight) {
-    expect other.compare_spans(midnight, second, later) == found
+  for other in roundabout(0, 50_000) {
+    expect other.compare_spans(at(11, 0), second, later) == found
   }
 
-  for other in roundabout(50_000, 100_000, later) {
-    expect first.compare_spans(midnight, other, later) == found
+  for other in roundabout(50_000, 100_000) {
+    expect first.compare_spans(at(11, 0), other, later) == found
   }
 }
 
 test "a span inside another has no client of its own, however its summary came about" {
   summary = saw_clients(0, 50_000)
-  recent = midnight + 40_000s
-  found = summary.compare_spans(recent, summary, midnight)
+  recent = arrival(40_000)
+  found = summary.compare_spans(recent, summary, at(11, 0))
   expect inexact_counts(found)[..2] == [summary.count_since(recent).count, 0]
 
-  for other in roundabout(0, 50_000, midnight) {
-    expect other.compare_spans(recent, other, midnight) == found
+  for other in roundabout(0, 50_000) {
+    expect other.compare_spans(recent, other, at(11, 0)) == found
   }
 }
 

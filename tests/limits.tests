@@ -1,19 +1,10 @@
 // Merges with limits, as a collector in another package would make them.
 import distinctsince { LimitError, MergeError, Summary }
-
-const midnight = Moment.from_seconds(1_799_280_000)  // The start of 7 January 2027.
-
-fn at(hour: Int, minute: Int) -> Moment { midnight + hour * 1h + minute * 1m }
+import ./helpers { at, decoded_copy, forgot_before }
 
 fn saw(client: Str, moment: Moment) -> Summary {
   var summary = Summary.new("secret")
   summary.add(client, moment)
-  summary
-}
-
-fn forgot_before(moment: Moment) -> Summary {
-  var summary = Summary.new("secret")
-  summary.forget_before(moment)
   summary
 }
 
@@ -110,7 +101,7 @@ test "the newest sighting is found, though it came first and its hash isn't amon
   other.add_hash(9, at(13, 0))
   other.add_hash(8, at(12, 30))
   for hash in [1, 2, 3] { other.add_hash(hash, at(11, 50)) }
-  if each(false, true) { other = Summary.decode(other.encode(), "secret") }
+  if each(false, true) { other = decoded_copy(other) }
   expect merge_with_both_limits(edit collector, other) fails :too_far_ahead(at(13, 0))
 }
 

@@ -1,31 +1,6 @@
 // Changes of size, as an operator's program in another package would make them.
-import distinctsince { Forgotten, ResizeError, Sighting, Summary, default_size }
-
-const midnight = Moment.from_seconds(1_799_280_000)  // The start of 7 January 2027.
-
-fn at(hour: Int, minute: Int) -> Moment { midnight + hour * 1h + minute * 1m }
-
-// Clients come one at a time from 11:00, and 50,000 of them take an hour.
-fn arrival(client: Int) -> Moment { at(11, 0) + client * 72ms }
-
-fn see_clients(edit summary: Summary, from: Int, to: Int) {
-  for n in from..to { summary.add("client {n}", arrival(n)) }
-}
-
-fn saw_clients(from: Int, to: Int, size: Int = default_size) -> Summary {
-  var summary = Summary.new("secret", size)
-  see_clients(edit summary, from, to)
-  summary
-}
-
-fn sent(summary: Summary) -> Summary { Summary.decode(summary.encode(), "secret") }
-
-// The raise is refused with this moment, and changes nothing.
-fn expect_refused(edit summary: Summary, size: Int, start: Moment) {
-  before = copy summary
-  expect summary.resize(size) fails :would_forget(given) and given == start
-  expect summary.size == before.size and summary.encode() == before.encode()
-}
+import distinctsince { Forgotten, ResizeError, Sighting, Summary }
+import ./helpers { arrival, at, decoded_copy, expect_resize, midnight, saw_clients, see_clients }
 
 fn raise_accepting_loss(edit summary: Summary, size: Int) {
   summary.resize(size) catch :would_forget(since) {
@@ -55,7 +30,7 @@ test "a raised summary carries on, and counts exactly up to its new size" {
   }
 
   summary.resize(4096)
-  expect summary.size == 4096 and sent(summary).size == 4096
+  expect summary.size == 4096 and decoded_copy(summary).size == 4096
   expect "{summary.count_since(at(11, 0))}" == "exactly 3"
   expect "{summary.count_since(at(11, 30))}" == "exactly 2"
 
@@ -119,8 +94,8 @@ test "raised summaries are compared at their new size, also after they're sent" 
   second.resize(4096)
   see_clients(edit first, 1000, 2000)
   see_clients(edit second, 2500, 3500)
-  if each(false, true) { first = sent(first) }
-  if each(false, true) { second = sent(second) }
+  if each(false, true) { first = decoded_copy(first) }
+  if each(false, true) { second = decoded_copy(second) }
 
   found = first.compare_spans(at(11, 0), second, at(11, 0))
   expect "{found.shared}" == "exactly 500"
@@ -130,7 +105,7 @@ test "raised summaries are compared at their new size, also after they're sent" 
 test "a busy summary can still count its past after it's asked to raise its size" {
   var summary = saw_clients(0, 85_000)
   before = summary.count_since(at(11, 0))
-  expect_refused(edit summary, 1025, arrival(85_000 - 1024) + 1us)
+  expect_resize(edit summary, 1025, refusal: :would_forget(arrival(85_000 - 1024) + 1us))
   expect summary.count_since(at(11, 0)) == before
 }
 
@@ -138,10 +113,10 @@ test "a refused raise is accepted once its caller forgets before the moment that
   var summary = Summary.new("secret", 3)
   for hash in [10, 20, 30, 40] { summary.add_hash(hash, at(11, hash)) }
   start = at(11, 20) + 1us
-  expect_refused(edit summary, 4, start)
+  expect_resize(edit summary, 4, refusal: :would_forget(start))
 
   summary.forget_before(at(11, 20))
-  expect_refused(edit summary, 4, start)
+  expect_resize(edit summary, 4, refusal: :would_forget(start))
 
   summary.forget_before(start)
   summary.resize(4)
@@ -162,8 +137,8 @@ test "a raise is accepted until one moment has as many clients as the size, sent
   under.resize(4096)
   expect under.size == 4096 and "{under.count_since(at(10, 0))}" == "exactly 1,023"
 
-  if each(false, true) { full = sent(full) }
-  expect_refused(edit full, 4096, at(11, 0) + 1us)
+  if each(false, true) { full = decoded_copy(full) }
+  expect_resize(edit full, 4096, refusal: :would_forget(at(11, 0) + 1us))
   expect full.resize(each(1024, 256)) succeeds
 }
 
@@ -173,7 +148,7 @@ test "clients dated a year ahead get a raise refused, and the present can still 
   var summary = Summary.new("secret")
   for n in 0..1024 { summary.add("client {n}", next_year) }
   before = summary.count_since(now)
-  expect_refused(edit summary, 2048, next_year + 1us)
+  expect_resize(edit summary, 2048, refusal: :would_forget(next_year + 1us))
   expect summary.count_since(now) == before
 }
 
@@ -185,7 +160,7 @@ test "a summary that was lowered too far can't be raised back, and keeps its spa
   }
 
   summary.resize(256)
-  expect_refused(edit summary, 1024, at(11, 4) + 4s + 1us)
+  expect_resize(edit summary, 1024, refusal: :would_forget(at(11, 4) + 4s + 1us))
   expect summary.count_since(at(11, 0)) == small.count_since(at(11, 0))
 }
 
@@ -210,13 +185,13 @@ test "from the start of what a raise keeps, a summary is like one that had that 
 test "a raise is accepted until there are as many clients as the size, sent or not" {
   var under = saw_clients(0, 1023), full = saw_clients(0, 1024)
   if each(false, true) {
-    under = sent(under)
-    full = sent(full)
+    under = decoded_copy(under)
+    full = decoded_copy(full)
   }
 
   under.resize(1025)
   expect under.retained_since == Summary.new("secret").retained_since
-  expect_refused(edit full, 1025, arrival(0) + 1us)
+  expect_resize(edit full, 1025, refusal: :would_forget(arrival(0) + 1us))
 }
 
 test "accepting the loss gives up the whole of a moment that has as many clients as the size" {
@@ -239,7 +214,7 @@ test "a raise is refused if even the span of the very last moment may have lost 
   var summary = Summary.new("secret", 4)
   for hash in [1, 2, 3] { summary.add_hash(hash, last) }
   summary.add_hash(4, last - 1us)
-  expect_refused(edit summary, 5, last)
+  expect_resize(edit summary, 5, refusal: :would_forget(last))
   raise_accepting_loss(edit summary, 5)
   expect summary.retained_since == last and "{summary.count_since(last)}" == "exactly 3"
 
@@ -255,7 +230,7 @@ test "a raise is refused if even the span of the very last moment may have lost 
 test "a size may be as large as a new summary's" {
   var summary = saw_clients(0, 100)
   summary.resize(Int.max_value())
-  expect sent(summary).size == Int.max_value()
+  expect decoded_copy(summary).size == Int.max_value()
   expect "{summary.count_since(at(11, 0))}" == "exactly 100"
 }
 
@@ -291,7 +266,7 @@ test "raising a copy, on the server and then on the collector, never loses the l
   for seen in 6000..=8000 by 1000 {
     earliest = arrival(seen - 3000)
     server.take_in(saw_clients(seen - 1000, seen, 4096), earliest)
-    collector.merge_with_limits(sent(server.live), earliest)
+    collector.merge_with_limits(decoded_copy(server.live), earliest)
     expect collector.count_since(earliest) == saw_clients(0, seen).count_since(earliest)
   }
 
@@ -299,7 +274,7 @@ test "raising a copy, on the server and then on the collector, never loses the l
   for seen in 9000..=11_000 by 1000 {
     earliest = arrival(seen - 3000)
     see_clients(edit server.live, seen - 1000, seen)
-    raising.take_in(sent(server.live), earliest)
+    raising.take_in(decoded_copy(server.live), earliest)
     expect raising.live.count_since(earliest) succeeds
   }
 
