@@ -9,10 +9,10 @@ test "the example of raising a copy prints what its comments say" {
 
 fn Node.report(self) -> Summary { Summary.decode(@live.encode(), secret) }
 
-// The server sees 2,000 new clients in the hour up to the moment that's returned.
-fn Node.serve_hour(edit self, hour: Int) -> Moment {
+// The server sees this many new clients in the hour up to the moment that's returned.
+fn Node.serve_hour(edit self, hour: Int, clients: Int = 2000) -> Moment {
   now = midnight + hour * 1h
-  for n in 0..2000 { @add("client {hour}.{n}", now - n * 1800ms) }
+  for n in 0..clients { @add("client {hour}.{n}", now - n * 1h / clients) }
   now
 }
 
@@ -34,6 +34,30 @@ test "a collector can count its last 24 hours all through a raise" {
   }
 
   expect server.live.size == 4096 and collector.live.size == 4096
+}
+
+test "raising a copy, on the server and then on the collector, never loses the last 3,000 clients" {
+  // That many come in a day, so only the new size counts them exactly.
+  clients = 3000 / 24
+  var server = Node { live: Summary.new(secret) }, collector = copy server, unraised = copy server
+  for hour in 1..=64 {
+    now = server.serve_hour(hour, clients)
+    _ = unraised.serve_hour(hour, clients)
+    if hour == 40 { server.begin_raise(4096) }
+    server.switch_if_ready(now)
+    collector.take_report(server.report(), now)
+    expect collector.live.count_since(now - 24h) == unraised.live.count_since(now - 24h)
+  }
+
+  collector.begin_raise(4096)
+  for hour in 65..=88 {
+    now = server.serve_hour(hour, clients)
+    collector.take_report(server.report(), now)
+    collector.switch_if_ready(now)
+    expect collector.live.count_since(now - 24h) succeeds
+  }
+
+  expect "{collector.live.count_since(midnight + 64h + 1us)}" == "exactly 3,000"
 }
 
 test "a server that switches after an hour is turned away until it has a day again" {

@@ -245,38 +245,3 @@ test "a server that accepted the loss passes it on to its collector, unless a li
   collector.merge(server)
   expect collector.count_since(at(11, 0)) fails Forgotten { retained_since: start }
 }
-
-// A summary that's being raised by a copy that takes over once it has enough.
-data Raising { live: Summary, larger: Summary }
-
-fn Raising.new(live: Summary) -> Raising {
-  var larger = copy live
-  raise_accepting_loss(edit larger, 4096)
-  Raising { live, larger }
-}
-
-fn Raising.take_in(edit self, other: Summary, earliest: Moment) {
-  @live.merge_with_limits(other, earliest)
-  @larger.merge(other)
-  if @larger.retained_since <= earliest { @live = @larger }
-}
-
-test "raising a copy, on the server and then on the collector, never loses the last 3,000 clients" {
-  var server = Raising(saw_clients(0, 5000)), collector = saw_clients(0, 5000)
-  for seen in 6000..=8000 by 1000 {
-    earliest = arrival(seen - 3000)
-    server.take_in(saw_clients(seen - 1000, seen, 4096), earliest)
-    collector.merge_with_limits(decoded_copy(server.live), earliest)
-    expect collector.count_since(earliest) == saw_clients(0, seen).count_since(earliest)
-  }
-
-  var raising = Raising(collector)
-  for seen in 9000..=11_000 by 1000 {
-    earliest = arrival(seen - 3000)
-    see_clients(edit server.live, seen - 1000, seen)
-    raising.take_in(decoded_copy(server.live), earliest)
-    expect raising.live.count_since(earliest) succeeds
-  }
-
-  expect "{raising.live.count_since(arrival(8000))}" == "exactly 3,000"
-}
