@@ -322,7 +322,8 @@ test "a summary agrees with one that remembers everything" (steps: List<Step>) {
         history.extend(widened(peer.sightings))
       }
       :merge_with_limits(peer, limits) => {
-        refusal = model.refusal(limits, retained, peer.retained_since(), widened(peer.sightings))
+        refusal =
+          model.refusal_to_merge(limits, retained, peer.retained_since(), widened(peer.sightings))
         expect_merge_with_limits(edit summary, peer.summary(size), limits, refusal)
         if refusal is none {
           retained = max(retained, peer.retained_since())

@@ -47,7 +47,7 @@ pub fn refusal_to_resize(history: [Sighting], size: Size, new_size: Size) -> Res
 pub data Limits { earliest: SmallTime?, latest: SmallTime? }
 
 // Why a merge with these limits is refused, given all that the other summary ever saw.
-pub fn refusal(
+pub fn refusal_to_merge(
   limits: Limits,
   own_start: Moment,
   other_start: Moment,
