@@ -1,6 +1,13 @@
 // What more than one file of tests needs. Every summary here has the secret "secret", unless it's
 // given another.
-import distinctsince { Comparison, Estimate, ResizeError, Sighting, Summary, default_size }
+import distinctsince {
+  Comparison, Estimate, Forgotten, ResizeError, Sighting, Summary, default_size,
+}
+import /model
+
+// A sum of times stops at the end of their range.
+pub const earliest_moment = Moment.epoch() - Duration.from_seconds(Int.max_value())
+pub const latest_moment = Moment.epoch() + Duration.from_seconds(Int.max_value())
 
 pub const midnight = Moment.from_seconds(1_799_280_000)  // The start of 7 January 2027.
 
@@ -42,6 +49,24 @@ pub fn expect_resize(edit summary: Summary, size: Int, refusal: ResizeError?) {
     expect summary.size == before.size and summary.encode() == before.encode()
   } else {
     expect summary.resize(size) succeeds
+  }
+}
+
+// The summary answers as the model does for these sightings, at each of these moments.
+pub fn expect_agreement(summary: Summary, history: [Sighting], moments: [Moment]) {
+  expect summary.sightings() == model.useful(history, summary.size)
+  for since in moments {
+    if since < summary.retained_since {
+      expect summary.count_since(since) fails Forgotten { .. }
+      continue
+    }
+
+    expect summary.smallest_hashes(since) == model.fresh_sketch(history, since, summary.size)
+
+    truth = model.distinct_since(history, since).size
+    found = summary.count_since(since)
+    expect found.is_exact == (truth < summary.size)
+    expect if found.is_exact { found.count == truth } else { found.count >= summary.size }
   }
 }
 

@@ -1,6 +1,8 @@
 // Changes of size, as an operator's program in another package would make them.
 import distinctsince { Forgotten, ResizeError, Sighting, Summary }
-import ./helpers { arrival, at, decoded_copy, expect_resize, midnight, saw_clients, see_clients }
+import ./helpers {
+  arrival, at, decoded_copy, expect_resize, latest_moment, saw_clients, see_clients,
+}
 
 fn raise_accepting_loss(edit summary: Summary, size: Int) {
   summary.resize(size) catch :would_forget(since) {
@@ -210,7 +212,7 @@ test "lowering a size and raising it again doesn't pass off what's left as exact
 }
 
 test "a raise is refused if even the span of the very last moment may have lost hashes" {
-  last = midnight + Duration.from_seconds(Int.max_value())
+  last = latest_moment
   var summary = Summary.new("secret", 4)
   for hash in [1, 2, 3] { summary.add_hash(hash, last) }
   summary.add_hash(4, last - 1us)
