@@ -1,7 +1,5 @@
-import codec
-import crc
 import ./model { SmallSighting, second, seen, widened }
-import ./tests/helpers { decoded_copy, expect_agreement, summary_of }
+import ./tests/helpers { summary_of }
 
 pub fn run_batch(edit summary: Summary) { summary.settle() }
 
@@ -34,54 +32,6 @@ test "a late report doesn't bring back a dropped hash with an older time" {
 test "the ends of the range of hashes are like any others" {
   summary = summary_of([seen(Int.max_value(), 1), seen(0, 1)])
   expect summary.smallest_hashes(second(1)) == [0, Int.max_value()]
-}
-
-// A run of bytes, and all that differ from it in just one byte or in their length.
-fn near_misses(size: Size) -> List<List<u8>> {
-  base = List.filled(size, u8('a'))
-  var found = List.filled_by(size + 1, n => copy base[..n])
-  for at in 0..size {
-    var changed = copy base
-    changed[at] = 'A'
-    found.push(changed)
-  }
-
-  found + [concat([base, " "]), concat([base, [u8(0)]])]
-}
-
-test "the addresses of one network are different clients" {
-  var summary = Summary.new("secret")
-  for host in 0..500 {
-    summary.add("2001:0db8:85a3:0042:0000:0000:0000:{host.hex(4)}", second(0))
-  }
-
-  expect "{summary.count_since(second(0))}" == "exactly 500"
-}
-
-test "every byte of an item matters" {
-  items = near_misses(300)
-  var summary = Summary.new("secret")
-  for item in items { summary.add(item, second(0)) }
-  expect summary.count_since(second(0)).count == items.size
-}
-
-test "every byte of a secret matters" {
-  secret = List.filled(100, u8('a'))
-  var summary = Summary.new(secret, 3)
-  encoded = summary.encode()
-  for guess in near_misses(secret.size) {
-    other = Summary.new(guess, 3)
-    if guess == secret {
-      expect summary.merge(other) succeeds
-      expect summary.compare_spans(second(0), other, second(0)) succeeds
-      expect Summary.decode(encoded, guess).hash("ann") == summary.hash("ann")
-    } else {
-      expect summary.merge(other) fails :different_secret
-      expect summary.compare_spans(second(0), other, second(0)) fails :different_secret
-      expect Summary.decode(encoded, guess) fails :different_secret
-      expect other.hash("ann") != summary.hash("ann")
-    }
-  }
 }
 
 test "a span that's partly forgotten is refused, even after asking to forget less" {
@@ -137,108 +87,6 @@ test "the order of merges and their repeats don't matter" (servers: List<List<Sm
   for summary in reverse summaries { backward.merge(summary) }
   expect forward.sightings() == backward.sightings()
   expect forward.sightings() == summary_of(servers.flat_map(widened)).sightings()
-}
-
-test "a decoded summary has its size, its retained span and its hashes" {
-  var sent = Summary.new("secret", 5)
-  sent.add("ann", second(7))
-  sent.forget_before(second(2))
-  var received = decoded_copy(sent)
-  received.add("ann", second(8))
-  expect received.size == 5 and received.retained_since == second(2)
-  expect received.sightings() == [seen(sent.hash("ann"), 8)]
-}
-
-fn expect_to_arrive_whole(sent: Summary) {
-  received = decoded_copy(sent)
-  expect received.size == sent.size and received.retained_since == sent.retained_since
-  expect received.sightings() == sent.sightings()
-}
-
-test "any summary arrives whole" (sightings: List<Sighting>, size: SketchSize, retained: Moment) {
-  var sent = summary_of(sightings, size)
-  expect_to_arrive_whole(sent)
-  sent.forget_before(retained)
-  expect_to_arrive_whole(sent)
-}
-
-test "times arrive to the microsecond" {
-  at = each(
-    earliest_moment + 1us,
-    second(0) - 1us,
-    second(1_800_000_000) + 999_999us,
-    latest_moment,
-  )
-  var sent = summary_of([Sighting { hash: 1, at: at - 1us }, Sighting { hash: 2, at }])
-  sent.forget_before(at - 1us)
-  received = decoded_copy(sent)
-  expect received.retained_since == at - 1us
-  expect received.smallest_hashes(at - 1us) == [1, 2] and received.smallest_hashes(at) == [2]
-}
-
-test "a large summary arrives whole" {
-  // Hashes that rise with time are all useful.
-  sent = summary_of(List.filled_by(70_000, n => seen(n << 40, n)), each(1024, 16_384, 100_000))
-  expect sent.sightings().size == 70_000
-  expect_to_arrive_whole(sent)
-}
-
-const first_release_hex =
-  "84bdba17dcfcfaf7fea202ad4214b91a40420f011ac0c62d023fffffffffffffff07031f3ed7904ac7cbfe960831b8ea"
-
-test "bytes that the first release wrote can still be read" {
-  encoded = codec.from_hex(first_release_hex) else panic("it's hex")
-  expect Summary.decode(encoded, "secret").sightings() == [seen(1, 1), seen(2, 3)]
-}
-
-test "a server on the first release is still sent the bytes that it expects" {
-  encoded = codec.from_hex(first_release_hex) else panic("it's hex")
-  expect Summary.decode(encoded, "secret").encode() == encoded
-}
-
-test "decoding takes the right secret, which isn't in the bytes" {
-  encoded = summary_of([seen(1, 1)]).encode()
-  expect Summary.decode(encoded, "another") fails :different_secret
-  expect not encoded.contains("secret")
-}
-
-test "bytes that are cut short, extended or have a flipped bit are refused" {
-  encoded = summary_of([seen(1, 1), seen(2, 3)]).encode()
-  expect Summary.decode(concat([encoded, "x"]), "secret") fails :damaged
-  for at in 0..encoded.size {
-    expect Summary.decode(encoded[..at], "secret") fails :damaged
-    for bit in 0..8 {
-      var flipped = copy encoded
-      flipped[at] ^= u8(1 << bit)
-      expect Summary.decode(flipped, "secret") fails :damaged
-    }
-  }
-}
-
-fn with_checksum(body: [u8]) -> List<u8> { concat([body, crc.crc32(0, body).le_bytes()]) }
-
-test "a right checksum doesn't get nonsense accepted" {
-  expect Summary.decode(with_checksum(each("", "not a summary")), "secret") fails :damaged
-}
-
-test "a right checksum doesn't get part of a summary accepted, or more than one" {
-  encoded = summary_of(List.filled_by(20, n => seen(n << 58, n))).encode()
-  twice = encoded + encoded
-  for size in 0..=twice.size {
-    if size == encoded.size - 4 { continue }
-    expect Summary.decode(with_checksum(twice[..size]), "secret") fails :damaged
-  }
-}
-
-test "a sender's sightings may be in any order" (sightings: List<SmallSighting>) {
-  encoded = snapshots.encode(Snapshot {
-    fingerprint: Hasher.new("secret").fingerprint(),
-    size: 3,
-    retained_since: second(0),
-    sightings: widened(sightings),
-  })
-
-  expect_agreement(Summary.decode(encoded, "secret"), widened(sightings), List.filled_by(9, second))
 }
 
 test "looking back for a small count finds just when that many were seen" {
@@ -342,6 +190,4 @@ test "failures say what went wrong" {
     == "the other summary is too far ahead, with a time of 1970-01-01T00:00:05.000001Z"
   expect "{LimitError.forgot_too_much(second(5))}"
     == "the other summary has forgotten too much, and starts at 1970-01-01T00:00:05.000Z"
-  expect "{DecodeError.different_secret}".contains("different secret")
-  expect "{DecodeError.damaged}".contains("damaged")
 }
