@@ -1,5 +1,6 @@
 // Merges with limits, as a collector in another package would make them.
 import distinctsince { LimitError, MergeError, Summary }
+import /model { second }
 import ./helpers { at, decoded_copy, forgot_before }
 
 fn saw(client: Str, moment: Moment) -> Summary {
@@ -132,4 +133,11 @@ test "a collector can tell the four reasons apart, and go on with its other serv
 
 test "a caller who gives no limits still has just two failures to handle" {
   expect MergeError.all.map(reason => reason.name) == ["different_secret", "smaller_size"]
+}
+
+test "a refusal by a limit prints as a sentence with its time" {
+  expect "{LimitError.too_far_ahead(second(5) + 1us)}"
+    == "the other summary is too far ahead, with a time of 1970-01-01T00:00:05.000001Z"
+  expect "{LimitError.forgot_too_much(second(5))}"
+    == "the other summary has forgotten too much, and starts at 1970-01-01T00:00:05.000Z"
 }
