@@ -1,7 +1,15 @@
 // Adding items, counting a span, and forgetting.
 import /distinctsince { Forgotten, Summary, run_batch }
 import /model { second, seen }
-import ./helpers { earliest_moment, summary_of }
+import ./helpers { at, decoded_copy, earliest_moment, summary_of }
+
+test "an empty summary counts 0, reaches no count and can be raised, sent or not" {
+  var summary = Summary.new("secret")
+  if each(false, true) { summary = decoded_copy(summary) }
+  expect "{summary.count_since(at(11, 0))}" == "exactly 0"
+  expect summary.look_back_for(1) is none
+  expect summary.resize(4096) succeeds
+}
 
 test "a span starts at its moment, and includes it" {
   summary = summary_of([seen(7, 1), seen(5, 2), seen(9, 3), seen(8, 3)])
@@ -13,11 +21,22 @@ test "a span starts at its moment, and includes it" {
 
 test "seeing an item again only moves its time forward" {
   var summary = Summary.new("secret")
-  for (at, expected) in [(5, 5), (9, 9), (2, 9)] {
-    summary.add("ann", second(at))
+  for (time, expected) in [(5, 5), (9, 9), (2, 9)] {
+    summary.add("ann", second(time))
     if each(false, true) { run_batch(edit summary) }
     expect summary.sightings() == [seen(summary.hash("ann"), expected)]
   }
+}
+
+test "items that arrive out of order go by their times" {
+  var summary = Summary.new("secret"), collector = Summary.new("secret")
+  summary.add("ann", at(13, 0))
+  summary.add("bo", at(11, 0))
+  summary.add("ann", at(11, 30))
+  expect "{summary.count_since(at(12, 0))}" == "exactly 1"
+  expect summary.look_back_for(1)?.since == at(13, 0)
+  expect summary.look_back_for(2)?.since == at(11, 0)
+  expect collector.merge_with_limits(summary, latest: at(12, 1)) fails :too_far_ahead(at(13, 0))
 }
 
 test "a late report doesn't bring back a dropped hash with an older time" {

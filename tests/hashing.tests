@@ -1,6 +1,7 @@
 // Telling items apart, and secrets, however alike they are.
 import distinctsince { Summary }
 import /model { second }
+import ./helpers { at }
 
 // A run of bytes, and all that differ from it in just one byte or in their length.
 fn near_misses(size: Size) -> List<List<u8>> {
@@ -22,6 +23,14 @@ test "the addresses of one network are different clients" {
   }
 
   expect "{summary.count_since(second(0))}" == "exactly 500"
+}
+
+test "an item is any bytes or none, and text is the same item as its bytes" {
+  items: List<List<u8>> = [[], [0], [255], [97, 110, 110]]
+  var summary = Summary.new("secret")
+  for item in items { summary.add(item, at(11, 0)) }
+  summary.add("ann", at(11, 0))
+  expect "{summary.count_since(at(11, 0))}" == "exactly 4"
 }
 
 test "every byte of an item matters" {

@@ -97,6 +97,24 @@ test "the collector's own times aren't checked, and the earliest limit forgets n
   expect "{collector.count_since(at(10, 0))}" == "exactly 2"
 }
 
+test "the limits don't notice a clock that's two hours slow" {
+  var collector = Summary.new("secret")
+  merge_with_both_limits(edit collector, saw("ann", at(10, 0)))
+  expect "{collector.count_since(at(11, 0))}" == "exactly 0"
+  expect "{collector.count_since(at(10, 0))}" == "exactly 1"
+}
+
+test "each limit is checked by itself, so the earliest may be after the latest" {
+  earliest = at(12, 0)
+  latest = at(11, 0)
+  var collector = Summary.new("secret")
+  collector.merge_with_limits(saw("bo", at(10, 30)), earliest, latest)
+
+  ahead = saw("cy", at(11, 30))
+  expect collector.merge_with_limits(ahead, earliest, latest) fails :too_far_ahead(at(11, 30))
+  expect "{collector.count_since(at(10, 0))}" == "exactly 1"
+}
+
 test "the newest sighting is found, though it came first and its hash isn't among the smallest" {
   var collector = Summary.new("secret", 3), other = Summary.new("secret", 3)
   other.add_hash(9, at(13, 0))

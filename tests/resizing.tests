@@ -1,7 +1,12 @@
 // Changes of size, as an operator's program in another package would make them.
-import distinctsince { Forgotten, ResizeError, Sighting, Summary }
+import distinctsince { Forgotten, Hash, ResizeError, Sighting, Summary }
 import ./helpers {
-  arrival, at, decoded_copy, expect_resize, latest_moment, saw_clients, see_clients,
+  arrival, at, decoded_copy, expect_resize, latest_moment, saw_clients, see_clients, summary_of,
+}
+
+// A summary of size 3 that saw each hash that many minutes past 11:00.
+fn saw_at_minutes(hashes: [Hash]) -> Summary {
+  summary_of(hashes.map(hash => Sighting { hash, at: at(11, hash) }))
 }
 
 fn raise_accepting_loss(edit summary: Summary, size: Int) {
@@ -112,8 +117,7 @@ test "a busy summary can still count its past after it's asked to raise its size
 }
 
 test "a refused raise is accepted once its caller forgets before the moment that it gave" {
-  var summary = Summary.new("secret", 3)
-  for hash in [10, 20, 30, 40] { summary.add_hash(hash, at(11, hash)) }
+  var summary = saw_at_minutes([10, 20, 30, 40])
   start = at(11, 20) + 1us
   expect_resize(edit summary, 4, refusal: :would_forget(start))
 
@@ -123,6 +127,27 @@ test "a refused raise is accepted once its caller forgets before the moment that
   summary.forget_before(start)
   summary.resize(4)
   expect summary.size == 4 and "{summary.count_since(start)}" == "exactly 2"
+}
+
+test "a refusal's moment is out of date once more has been seen" {
+  var summary = saw_at_minutes([10, 20, 30])
+  start = at(11, 10) + 1us
+  expect_resize(edit summary, 4, refusal: :would_forget(start))
+
+  summary.add_hash(40, at(11, 40))
+  summary.forget_before(start)
+  expect_resize(edit summary, 4, refusal: :would_forget(at(11, 20) + 1us))
+}
+
+test "summaries that are too full to raise once they're merged can be raised first" {
+  var east = saw_at_minutes([10, 30]), west = saw_at_minutes([20, 40]), merged = copy east
+  merged.merge(west)
+  expect_resize(edit merged, 8, refusal: :would_forget(at(11, 20) + 1us))
+
+  east.resize(8)
+  west.resize(8)
+  east.merge(west)
+  expect "{east.count_since(at(11, 0))}" == "exactly 4"
 }
 
 test "a refused raise prints as a sentence with its moment" {
