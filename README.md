@@ -351,7 +351,7 @@ fn main() {
 ```
 
 ## What's proved
-These hold at every size, after any adds, merges, forgetting and changes of size, in any order. proved.stet, comparing.stet, resizing.stet and twins.stet have the laws that compare summaries.
+These hold at every size, after any adds, merges, forgetting and changes of size, in any order. laws/ has the laws that compare summaries.
 
 A *sighting* is a hash with a time when it was seen. A summary keeps a *key* that's made from its secret, and its bytes carry only a 64-bit *fingerprint* of that key. A *batch* is when it takes in the sightings that were waiting, and drops those that are no longer useful.
 

@@ -312,8 +312,8 @@ pub fn Summary.resize(edit self, size: SketchSize) fails ResizeError {
     @pending.is_empty() and every each in @settled { each.at >= @retained_since }
   }
 
-  // Only a raise is refused, and only for a span that's full. resizing.stet says so in terms of
-  // counts.
+  // Only a raise is refused, and only for a span that's full. laws/resizing.stet says so in terms
+  // of counts.
   spec before = (old self).sightings()
   claim fails == (size > old @size and sightings_since(before, old @retained_since) >= old @size)
   claim (fails :no_span_left)
@@ -439,7 +439,7 @@ pub fn Summary.look_back_for(self, count: Int) -> Reach? {
 // Both are taken at the smaller of their sizes.
 pub fn Summary.compare_spans(self, since: Moment, other: Summary, other_since: Moment) -> Comparison
     fails CompareError {
-  // comparing.stet says when spans are too uneven, and what the parts are.
+  // laws/comparing.stet says when spans are too uneven, and what the parts are.
   claim if not @has_secret_of(other) {
     fails :different_secret
   } else if since < @retained_since {

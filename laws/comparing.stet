@@ -2,18 +2,6 @@ part of proved
 
 // The laws of comparing two spans, in terms of all that their summaries were ever given.
 
-// The list has every hash that was seen in the span, once each, in rising order.
-spec fn lists_span(hashes: [Hash], summary: Summary, since: Moment) -> Bool {
-  is_rising(hashes)
-    and (every hash in hashes { was_seen(summary.history, hash, since) })
-    and every each in summary.history { each.at < since or hashes.has(each.hash) }
-}
-
-// None of the first three reasons for a refusal applies.
-spec fn can_compare(a: Summary, a_since: Moment, b: Summary, b_since: Moment) -> Bool {
-  a.has_secret_of(b) and a_since >= a.retained_since and b_since >= b.retained_since
-}
-
 // The fourth reason is given just when it applies, and otherwise there's an answer.
 pub proof fn only_uneven_spans_are_refused(
   a: Summary,

@@ -11,15 +11,6 @@ spec fn are_twins(a: Summary, b: Summary) -> Bool {
     and a.sightings() == b.sightings()
 }
 
-// These two only rule out running out of memory.
-spec fn can_list(summary: Summary) -> Bool { summary.sightings() returns _ }
-
-spec fn can_count(summary: Summary) -> Bool {
-  every since: Moment {
-    since < summary.retained_since or summary.count_since(since) returns _
-  }
-}
-
 pub proof fn arrives_as_a_twin(sent: Summary, secret: [u8]) {
   require sent.has_secret(secret)
   claim if Summary.decode(sent.encode(), secret) returns received and can_list(received) {
