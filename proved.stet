@@ -2,7 +2,7 @@
 // module is only here for its proofs. A summary's `history` is every sighting that it was given, in
 // the order that they came.
 part laws/counting, laws/merging, laws/encoding, laws/comparing, laws/resizing, laws/twins
-part lemmas/twins
+part lemmas/sketches, lemmas/twins
 
 import ./distinctsince {
   Comparison, Hash, LimitError, MergeError, ResizeError, Sighting, SketchSize, Summary,
@@ -20,14 +20,6 @@ import ./snapshots
 // Each hash that one summary saw in its span, the other saw in its own.
 spec fn is_within(a: Summary, a_since: Moment, b: Summary, b_since: Moment) -> Bool {
   every each in a.history { each.at < a_since or was_seen(b.history, each.hash, b_since) }
-}
-
-// Two sketches that account for each other's hashes are the same.
-proof fn same_sketch(a: [Hash], b: [Hash], size: Int) {
-  require is_rising(a), is_rising(b), a.size <= size, b.size <= size
-  require every hash in a { accounts_for(b, hash, size) }
-  require every hash in b { accounts_for(a, hash, size) }
-  claim a == b
 }
 
 // The list has every hash that was seen in the span, once each, in rising order.

@@ -213,6 +213,12 @@ pub spec fn was_seen(sightings: [Sighting], hash: Int, since: Moment) -> Bool {
   any each in sightings { each.hash == hash and each.at >= since }
 }
 
+pub spec fn sightings_since(sightings: [Sighting], since: Moment) -> Int {
+  sightings.count(each => each.at >= since)
+}
+
+spec fn times_since(times: [Moment], since: Moment) -> Int { times.count(at => at >= since) }
+
 // The sightings are in order of hash, and have each hash once.
 pub spec fn is_ordered(sightings: [Sighting]) -> Bool {
   every j in 0..sightings.size {

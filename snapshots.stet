@@ -1,5 +1,8 @@
 // The form in which a summary is sent or saved: a record in Stet's binary format, followed by its
 // CRC-32. Without that, one flipped bit in the size could make an estimate pass as exact.
+
+part lemmas/snapshots
+
 import bytes { Bytes }
 import crc
 import ./ranking { Sighting, SketchSize }
@@ -48,12 +51,4 @@ pub spec fn spells(encoded: [u8], snapshot: Snapshot) -> Bool {
 pub spec fn is_intact(encoded: [u8]) -> Bool {
   body_size = encoded.size - 4
   body_size >= 0 and little_endian(encoded[body_size..]) == crc.crc32_of(0, encoded[..body_size])
-}
-
-pub proof fn a_changed_byte_shows(encoded: [u8], at: Int, byte: u8) {
-  require is_intact(encoded), 0 <= at < encoded.size, byte != encoded[at]
-  claim not is_intact(encoded.with_item_at(at, byte))
-
-  body_size = encoded.size - 4
-  if at < body_size { crc.crc32_shows_change(0, encoded[..body_size], at, byte) }
 }

@@ -134,27 +134,3 @@ pub proof fn same_hashes_same_comparison(
   sketches_agree(a, a_since, fresh_a, start, min(a.size, b.size))
   sketches_agree(b, b_since, fresh_b, start, min(a.size, b.size))
 }
-
-// A span's sketch is the start of the list of its hashes.
-proof fn sketches_are_prefixes(summary: Summary, since: Moment, hashes: [Hash], size: Int) {
-  require lists_span(hashes, summary, since), size >= 3
-  claim every sketch: List<Hash> {
-    if is_sketch(sketch, summary.history, since, size) {
-      sketch == hashes[..min(hashes.size, size)]
-    }
-  } by {
-    same_sketch(sketch, hashes[..min(hashes.size, size)], size)
-  }
-}
-
-// Spans with the same hashes have the same sketch, at any size.
-proof fn sketches_agree(a: Summary, a_since: Moment, b: Summary, b_since: Moment, size: Int) {
-  require is_within(a, a_since, b, b_since), is_within(b, b_since, a, a_since)
-  claim every of_a: List<Hash>, of_b: List<Hash> {
-    if is_sketch(of_a, a.history, a_since, size) and is_sketch(of_b, b.history, b_since, size) {
-      of_a == of_b
-    }
-  } by {
-    same_sketch(of_a, of_b, size)
-  }
-}

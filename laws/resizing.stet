@@ -96,13 +96,3 @@ pub proof fn same_past_makes_twins(a: Summary, b: Summary) {
 spec fn counts_exactly(summary: Summary, since: Moment) -> Bool {
   summary.count_since(since) returns found and found.is_exact
 }
-
-proof fn exact_unless_full(summary: Summary, since: Moment) {
-  require since >= summary.retained_since, can_list(summary)
-  claim summary.count_since(since).is_exact
-    == (sightings_since(summary.sightings(), since) < summary.size)
-
-  if summary.smallest_hashes(since) returns hashes {
-    ranking.is_full_with_its_span(hashes, summary.sightings(), since, summary.size)
-  }
-}

@@ -1,11 +1,5 @@
 part of ranking
 
-spec fn times_since(times: [Moment], since: Moment) -> Int { times.count(at => at >= since) }
-
-pub spec fn sightings_since(sightings: [Sighting], since: Moment) -> Int {
-  sightings.count(each => each.at >= since)
-}
-
 // What changes when a sighting is kept whose hash is larger than all those so far.
 proof fn effect_of_push(kept: [Sighting], next: Sighting) {
   require every each in kept { each.hash < next.hash }
