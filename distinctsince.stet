@@ -484,7 +484,7 @@ fn Summary.estimate(self, since: Moment) -> Estimate {
   }
 
   hashes = @sketch(since, @size)
-  proof compare_with_other_spans(self, hashes, since)
+  proof longer_spans_count_no_less(self, hashes, since)
   estimates.estimate(hashes, @size)
 }
 

@@ -26,9 +26,7 @@ pub proof fn matches_a_fresh_sketch(summary: Summary, since: Moment, fresh: Summ
 
 // A count is exact just when the span has fewer distinct hashes than the sketch size.
 pub proof fn small_spans_are_exact(summary: Summary, since: Moment, distinct: [Hash]) {
-  require since >= summary.retained_since, is_rising(distinct)
-  require every hash in distinct { was_seen(summary.history, hash, since) }
-  require every each in summary.history { each.at < since or distinct.has(each.hash) }
+  require since >= summary.retained_since, lists_span(distinct, summary, since)
   claim summary.smallest_hashes(since) == distinct[..min(distinct.size, summary.size)]
   claim summary.count_since(since).is_exact == (distinct.size < summary.size)
   claim if distinct.size < summary.size { summary.count_since(since).count == distinct.size }

@@ -27,11 +27,7 @@ pub proof fn twins_count_alike(a: Summary, b: Summary, since: Moment) {
   claim a.smallest_hashes(since) == b.smallest_hashes(since)
   claim identical(a.count_since(since), b.count_since(since))
 
-  if a.smallest_hashes(since) returns of_a and b.smallest_hashes(since) returns of_b {
-    accounts_for_twin(a, b, since, of_a, a.size)
-    accounts_for_twin(b, a, since, of_b, a.size)
-    same_sketch(of_a, of_b, a.size)
-  }
+  twins_sketch_alike(a, b, since, a.size)
 }
 
 pub proof fn twins_encode_alike(a: Summary, b: Summary) {
@@ -116,13 +112,7 @@ pub fn merging_keeps_twins(edit a: Summary, edit b: Summary, into_a: Summary, in
 
   a.merge(into_a)
   b.merge(into_b)
-  proof if can_list(a) and can_list(b) {
-    inherits(old a, old b, b)
-    inherits(old b, old a, a)
-    inherits(into_a, into_b, b)
-    inherits(into_b, into_a, a)
-    same_sightings(a, b)
-  }
+  proof if can_list(a) and can_list(b) { twins_merge_alike(old a, old b, into_a, into_b, a, b) }
 }
 
 // Returns whether the limits refused both merges for the same reason and time, or neither.
@@ -143,11 +133,7 @@ pub fn limits_keep_twins(
   of_a = refusal_by_limits(edit a, into_a, earliest, latest)
   of_b = refusal_by_limits(edit b, into_b, earliest, latest)
   proof if of_a is none and can_list(a) and can_list(b) {
-    inherits(old a, old b, b)
-    inherits(old b, old a, a)
-    inherits(into_a, into_b, b)
-    inherits(into_b, into_a, a)
-    same_sightings(a, b)
+    twins_merge_alike(old a, old b, into_a, into_b, a, b)
   }
 
   of_a == of_b

@@ -51,7 +51,7 @@ proof fn sketches_history(summary: Summary, hashes: [Hash], since: Moment, size:
 }
 
 // A span has all the sightings of a shorter one, so its count is at least as high.
-proof fn compare_with_other_spans(summary: Summary, hashes: [Hash], since: Moment) {
+proof fn longer_spans_count_no_less(summary: Summary, hashes: [Hash], since: Moment) {
   require is_sketch(hashes, summary.history, since, summary.size), hashes.size <= Size.max_items()
 
   spec count = estimates.estimate(hashes, summary.size).count

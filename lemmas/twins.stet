@@ -33,6 +33,30 @@ proof fn inherits(a: Summary, b: Summary, heir: Summary) {
   }
 }
 
+// Twins that took in twins have the same useful sightings.
+proof fn twins_merge_alike(
+  a: Summary,
+  b: Summary,
+  into_a: Summary,
+  into_b: Summary,
+  merged_a: Summary,
+  merged_b: Summary,
+) {
+  require are_twins(a, b), are_twins(into_a, into_b), can_list(merged_a), can_list(merged_b)
+  require merged_a.history == a.history + into_a.history
+  require merged_b.history == b.history + into_b.history
+  require merged_a.size == a.size, merged_b.size == a.size, a.size <= into_a.size
+  require merged_a.retained_since == max(a.retained_since, into_a.retained_since)
+  require merged_b.retained_since == merged_a.retained_since
+  claim merged_a.sightings() == merged_b.sightings()
+
+  inherits(a, b, merged_b)
+  inherits(b, a, merged_a)
+  inherits(into_a, into_b, merged_b)
+  inherits(into_b, into_a, merged_a)
+  same_sightings(merged_a, merged_b)
+}
+
 // The sketch of one twin, at its size or a smaller one, accounts for all that the other saw.
 proof fn accounts_for_twin(a: Summary, b: Summary, since: Moment, hashes: [Hash], size: Int) {
   require are_twins(a, b), since >= a.retained_since, 3 <= size <= a.size
