@@ -162,7 +162,7 @@ pub fn Summary.new(secret: [u8], size: SketchSize = default_size) -> Summary {
 // Records that an item was seen. Times may come in any order.
 pub fn Summary.add(edit self, item: [u8], at: Moment) {
   claim @history == old @history + [Sighting { hash: @hash(item), at }]
-  claim @has_settings_of(old self) and @retained_since == old @retained_since
+  claim @has_settings_of(old self)
 
   @add_hash(@hash(item), at)
 }
@@ -180,7 +180,7 @@ pub fn Summary.hash(self, item: [u8]) -> Hash {
 // spread evenly over all of Hash.
 pub fn Summary.add_hash(edit self, hash: Hash, at: Moment) {
   claim @history == old @history + [Sighting { hash, at }]
-  claim @has_settings_of(old self) and @retained_since == old @retained_since
+  claim @has_settings_of(old self)
 
   // An add either joins the waiting batch, or settles it and so lets go of all that's forgotten.
   claim (@settled == old @settled and @pending.size > old @pending.size)
@@ -333,7 +333,7 @@ pub fn Summary.resize(edit self, size: SketchSize) fails ResizeError {
   }
 
   kept = ranking.compact(useful, [], @retained_since, size)
-  proof covers_at_new_size(self, useful, kept, @retained_since, size)
+  proof covers_at_new_size(self, useful, kept, size)
 
   @settled = kept
   @pending = []

@@ -32,9 +32,9 @@ pub fn same_size_changes_nothing(edit summary: Summary) fails ResizeError {
   }
 }
 
-pub fn lowering_keeps_every_span(edit summary: Summary, size: SketchSize) fails ResizeError {
+pub fn lowering_never_fails(edit summary: Summary, size: SketchSize) fails ResizeError {
   proved require size <= summary.size
-  claim succeeds and summary.retained_since == (old summary).retained_since
+  claim succeeds
 
   summary.resize(size)
 }

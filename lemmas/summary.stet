@@ -20,12 +20,14 @@ proof fn covers_at_new_size(
   summary: Summary,
   useful: [Sighting],
   kept: [Sighting],
-  since: Moment,
   size: SketchSize,
 ) {
+  spec since = summary.retained_since
+
   require is_ordered(useful), size <= summary.size or sightings_since(useful, since) < summary.size
   require every each in summary.history { each.at < since or covers(useful, each, summary.size) }
   require every each in useful { each.at < since or covers(kept, each, size) }
+
   claim every each in summary.history { each.at < since or covers(kept, each, size) }
 
   prove every each in summary.history {
