@@ -69,9 +69,6 @@ pub type Summary {
     @retained_since == old @retained_since
   }
 
-// Where a span has to start to reach a count, and what its count then is.
-pub data Reach { since: Moment, estimate: Estimate }
-
 // Makes an empty summary. Summaries that will be merged need the same secret, which should be kept
 // from whoever chooses the items.
 pub fn Summary.new(secret: [u8], size: SketchSize = default_size) -> Summary {
@@ -89,30 +86,71 @@ pub fn Summary.add(edit self, item: [u8], at: Moment) {
   @add_hash(@hash(item), at)
 }
 
-// Returns the hash that stands for an item.
-pub fn Summary.hash(self, item: [u8]) -> Hash {
-  claim every secret: List<u8> {
-    if @has_secret(secret) { result == hash_of(secret, item) }
+// Counts the different items that were seen at `since` or later. The count is exact if there are
+// fewer than `size` of them.
+pub fn Summary.count_since(self, since: Moment) -> Estimate fails Forgotten {
+  claim fails == (since < @retained_since)
+  claim if fails {
+    fails Forgotten(reason) and reason.retained_since == @retained_since
   }
 
-  @hasher.hash(item)
+  claim if succeeds {
+    identical(result, estimates.estimate(@smallest_hashes(since), @size))
+  }
+
+  @check_retained(since)
+  @estimate(since)
 }
 
-// Records a hash that `hash` returned. Numbers from elsewhere give sound estimates only if they're
-// spread evenly over all of Hash.
-pub fn Summary.add_hash(edit self, hash: Hash, at: Moment) {
-  claim @history == old @history + [Sighting { hash, at }]
-  claim @has_settings_of(old self)
+// Where a span has to start to reach a count, and what its count then is.
+pub data Reach { since: Moment, estimate: Estimate }
 
-  // An add either joins the waiting batch, or settles it and so lets go of all that's forgotten.
-  claim (@settled == old @settled and @pending.size > old @pending.size)
-    or (@pending.size == 1 and every each in @settled { each.at >= @retained_since })
+// Finds how far back to look for `count` different items: the latest moment whose `count_since` is
+// at least that. Returns none if even the longest retained span has fewer.
+pub fn Summary.look_back_for(self, count: Int) -> Reach? {
+  require count >= 1
+  claim if result is some(reach) {
+    reach.since >= @retained_since and reach.estimate.count >= count
+  }
 
-  // Settling goes through all that's held, so it waits for a batch that's as large.
-  if @pending.size >= max(@settled.size, min_batch_size) { @settle() }
+  claim if result is some(reach) { identical(reach.estimate, @count_since(reach.since)) }
 
-  @pending.push(Sighting { hash, at })
-  @history = proof_only(@history + [Sighting { hash, at }])
+  // A retained span reaches the count just when it starts no later than the moment that's found.
+  claim every since: Moment {
+    if @count_since(since) returns found {
+      (found.count >= count) == (result is some(reach) and since <= reach.since)
+    }
+  }
+
+  var enough = @retained_since, too_late = latest_moment
+  if @estimate(enough).count < count { return none }
+  if @estimate(too_late).count >= count { enough = too_late }
+
+  // A shorter span never has a higher count, so a binary search finds the moment.
+  while too_late - enough > 1us {
+    invariant every since: Moment {
+      if @count_since(since) returns found {
+        (since > enough or found.count >= count)
+          and (since < too_late or enough == latest_moment or found.count < count)
+      }
+    }
+
+    decreases (too_late - enough).micros()
+
+    middle = enough + (too_late - enough) / 2
+    if @estimate(middle).count >= count { enough = middle } else { too_late = middle }
+  }
+
+  Reach { since: enough, estimate: @estimate(enough) }
+}
+
+// Gives up the spans that start before a moment, for good. It takes constant time, and the memory
+// is freed with the next batch.
+pub fn Summary.forget_before(edit self, moment: Moment) {
+  claim @retained_since == max(old @retained_since, moment)
+  claim @history == old @history and @has_settings_of(old self)
+
+  @retained_since = max(@retained_since, moment)
 }
 
 // Takes in all that another summary has seen. From then on, this one retains only the spans that
@@ -195,221 +233,6 @@ pub fn Summary.merge_with_limits(
   @merge(other)
 }
 
-fn Summary.check_compatible(self, other: Summary) fails MergeError {
-  if other.hasher.fingerprint() != @hasher.fingerprint() { fail :different_secret }
-  if other.size < @size { fail :smaller_size }
-}
-
-// Returns the later of the newest sighting and the start of the retained span. A retained sighting
-// is only dropped for others that are no older, so it's enough to look at those that are held.
-fn Summary.latest_time(self) -> Moment {
-  claim @is_latest_time(result)
-
-  var latest = @retained_since
-  if @settled.max_by(each => each.at) is some(newest) { latest = max(latest, newest.at) }
-  if @pending.max_by(each => each.at) is some(newest) { latest = max(latest, newest.at) }
-  latest
-}
-
-// Gives up the spans that start before a moment, for good. It takes constant time, and the memory
-// is freed with the next batch.
-pub fn Summary.forget_before(edit self, moment: Moment) {
-  claim @retained_since == max(old @retained_since, moment)
-  claim @history == old @history and @has_settings_of(old self)
-
-  @retained_since = max(@retained_since, moment)
-}
-
-// Changes the size, up or down, and keeps every span. A raise can't bring back hashes that were
-// dropped, so it's refused unless every retained span is counted exactly. To accept the loss,
-// forget before the moment that the failure gives, and raise again. A failure changes nothing.
-pub fn Summary.resize(edit self, size: SketchSize) fails ResizeError {
-  claim if fails { identical(self, old self) }
-  claim if succeeds {
-    @size == size and @has_secret_of(old self) and @history == old @history
-  }
-
-  // It's a batch, so nothing that's forgotten stays in memory.
-  claim if succeeds {
-    @pending.is_empty() and every each in @settled { each.at >= @retained_since }
-  }
-
-  // Only a raise is refused, and only for a span that's full. laws/resizing.stet says so in terms
-  // of counts.
-  spec before = (old self).sightings()
-  claim fails == (size > old @size and sightings_since(before, old @retained_since) >= old @size)
-  claim (fails :no_span_left)
-    == (size > old @size and sightings_since(before, latest_moment) >= old @size)
-  claim if fails :would_forget(start) {
-    every since: Moment {
-      (since >= start) == (sightings_since(before, since) < old @size)
-    }
-  }
-
-  // The waiting batch may show that nothing was dropped yet, but a decoded copy couldn't tell. So
-  // only the useful sightings decide whether it's refused.
-  useful = @sightings()
-  if size > @size and ranking.latest_full_start(useful, @size) is some(start) {
-    if start == latest_moment { fail :no_span_left }
-    fail :would_forget(start + 1us)
-  }
-
-  kept = ranking.compact(useful, [], @retained_since, size)
-  proof covers_at_new_size(self, useful, kept, size)
-
-  @settled = kept
-  @pending = []
-  @size = size
-}
-
-fn Summary.settle(edit self) {
-  claim identical(self, Summary { ..old self, settled: @settled, pending: [] })
-  claim every each in @settled { each.at >= @retained_since }
-
-  @settled = @sightings()
-  @pending = []
-}
-
-// Returns each hash that's still useful, with the time that it was last seen, in order of hash.
-pub fn Summary.sightings(self) -> List<Sighting> {
-  claim is_ordered(result)
-  claim every each in result { @history.has(each) and each.at >= @retained_since }
-  claim every each in result { rank(result, each.hash, each.at) < @size }
-  claim every each in @history { each.at < @retained_since or covers(result, each, @size) }
-
-  // Each time is the latest for its hash, in whatever order they arrived.
-  claim every kept in result {
-    every each in @history { each.hash != kept.hash or each.at <= kept.at }
-  }
-
-  useful = ranking.compact(@settled, @pending, @retained_since, @size)
-  proof covers_history(self, useful, @retained_since, @size)
-  useful
-}
-
-// Returns the smallest `size` hashes that were seen at `since` or later, in rising order, or all of
-// them if there are fewer.
-pub fn Summary.smallest_hashes(self, since: Moment) -> List<Hash> fails Forgotten {
-  claim fails == (since < @retained_since)
-  claim if fails {
-    fails Forgotten(reason) and reason.retained_since == @retained_since
-  }
-
-  claim if succeeds { is_sketch(result, @history, since, @size) }
-
-  @check_retained(since)
-  @sketch(since, @size)
-}
-
-// Counts the different items that were seen at `since` or later. The count is exact if there are
-// fewer than `size` of them.
-pub fn Summary.count_since(self, since: Moment) -> Estimate fails Forgotten {
-  claim fails == (since < @retained_since)
-  claim if fails {
-    fails Forgotten(reason) and reason.retained_since == @retained_since
-  }
-
-  claim if succeeds {
-    identical(result, estimates.estimate(@smallest_hashes(since), @size))
-  }
-
-  @check_retained(since)
-  @estimate(since)
-}
-
-// Finds how far back to look for `count` different items: the latest moment whose `count_since` is
-// at least that. Returns none if even the longest retained span has fewer.
-pub fn Summary.look_back_for(self, count: Int) -> Reach? {
-  require count >= 1
-  claim if result is some(reach) {
-    reach.since >= @retained_since and reach.estimate.count >= count
-  }
-
-  claim if result is some(reach) { identical(reach.estimate, @count_since(reach.since)) }
-
-  // A retained span reaches the count just when it starts no later than the moment that's found.
-  claim every since: Moment {
-    if @count_since(since) returns found {
-      (found.count >= count) == (result is some(reach) and since <= reach.since)
-    }
-  }
-
-  var enough = @retained_since, too_late = latest_moment
-  if @estimate(enough).count < count { return none }
-  if @estimate(too_late).count >= count { enough = too_late }
-
-  // A shorter span never has a higher count, so a binary search finds the moment.
-  while too_late - enough > 1us {
-    invariant every since: Moment {
-      if @count_since(since) returns found {
-        (since > enough or found.count >= count)
-          and (since < too_late or enough == latest_moment or found.count < count)
-      }
-    }
-
-    decreases (too_late - enough).micros()
-
-    middle = enough + (too_late - enough) / 2
-    if @estimate(middle).count >= count { enough = middle } else { too_late = middle }
-  }
-
-  Reach { since: enough, estimate: @estimate(enough) }
-}
-
-// Counts the items that two spans share, and those that only one of them has. The first span is
-// this summary's, from `since` on, and the second is the other's, which may be the same summary.
-// Both are taken at the smaller of their sizes.
-pub fn Summary.compare_spans(self, since: Moment, other: Summary, other_since: Moment) -> Comparison
-    fails CompareError {
-  // laws/comparing.stet says when spans are too uneven, and what the parts are.
-  claim if not @has_secret_of(other) {
-    fails :different_secret
-  } else if since < @retained_since {
-    fails :first_forgotten(start) and start == @retained_since
-  } else if other_since < other.retained_since {
-    fails :second_forgotten(start) and start == other.retained_since
-  } else {
-    succeeds or fails :too_uneven
-  }
-
-  if not @hasher.has_key_of(other.hasher) { fail :different_secret }
-  if since < @retained_since { fail :first_forgotten(@retained_since) }
-  if other_since < other.retained_since { fail :second_forgotten(other.retained_since) }
-
-  size = min(@size, other.size)
-  overlaps.compare(@sketch(since, size), other.sketch(other_since, size), size)
-    else fail :too_uneven
-}
-
-fn Summary.check_retained(self, since: Moment) fails Forgotten {
-  if since < @retained_since { fail Forgotten { retained_since: @retained_since } }
-}
-
-fn Summary.sketch(self, since: Moment, size: SketchSize) -> List<Hash> {
-  proved require since >= @retained_since, size <= @size
-  claim is_sketch(result, @history, since, size)
-
-  hashes = ranking.smallest_since(@settled, @pending, since, size)
-  proof sketches_history(self, hashes, since, size)
-  hashes
-}
-
-fn Summary.estimate(self, since: Moment) -> Estimate {
-  proved require since >= @retained_since
-
-  // No longer span has a lower count, and no shorter one has a higher count.
-  claim every other: Moment {
-    if @count_since(other) returns found {
-      (other > since or found.count >= result.count)
-        and (other < since or found.count <= result.count)
-    }
-  }
-
-  hashes = @sketch(since, @size)
-  proof longer_spans_count_no_less(self, hashes, since)
-  estimates.estimate(hashes, @size)
-}
-
 // Returns bytes to save, or to send to another server. They hold neither the secret nor any item.
 pub fn Summary.encode(self) -> List<u8> {
   claim snapshots.spells(result, Snapshot {
@@ -464,6 +287,185 @@ pub fn Summary.decode(encoded: [u8], secret: [u8]) -> Summary fails DecodeError 
     history: proof_only(snapshot.sightings),
   }
 }
+
+// Counts the items that two spans share, and those that only one of them has. The first span is
+// this summary's, from `since` on, and the second is the other's, which may be the same summary.
+// Both are taken at the smaller of their sizes.
+pub fn Summary.compare_spans(self, since: Moment, other: Summary, other_since: Moment) -> Comparison
+    fails CompareError {
+  // laws/comparing.stet says when spans are too uneven, and what the parts are.
+  claim if not @has_secret_of(other) {
+    fails :different_secret
+  } else if since < @retained_since {
+    fails :first_forgotten(start) and start == @retained_since
+  } else if other_since < other.retained_since {
+    fails :second_forgotten(start) and start == other.retained_since
+  } else {
+    succeeds or fails :too_uneven
+  }
+
+  if not @hasher.has_key_of(other.hasher) { fail :different_secret }
+  if since < @retained_since { fail :first_forgotten(@retained_since) }
+  if other_since < other.retained_since { fail :second_forgotten(other.retained_since) }
+
+  size = min(@size, other.size)
+  overlaps.compare(@sketch(since, size), other.sketch(other_since, size), size)
+    else fail :too_uneven
+}
+
+// Changes the size, up or down, and keeps every span. A raise can't bring back hashes that were
+// dropped, so it's refused unless every retained span is counted exactly. To accept the loss,
+// forget before the moment that the failure gives, and raise again. A failure changes nothing.
+pub fn Summary.resize(edit self, size: SketchSize) fails ResizeError {
+  claim if fails { identical(self, old self) }
+  claim if succeeds {
+    @size == size and @has_secret_of(old self) and @history == old @history
+  }
+
+  // It's a batch, so nothing that's forgotten stays in memory.
+  claim if succeeds {
+    @pending.is_empty() and every each in @settled { each.at >= @retained_since }
+  }
+
+  // Only a raise is refused, and only for a span that's full. laws/resizing.stet says so in terms
+  // of counts.
+  spec before = (old self).sightings()
+  claim fails == (size > old @size and sightings_since(before, old @retained_since) >= old @size)
+  claim (fails :no_span_left)
+    == (size > old @size and sightings_since(before, latest_moment) >= old @size)
+  claim if fails :would_forget(start) {
+    every since: Moment {
+      (since >= start) == (sightings_since(before, since) < old @size)
+    }
+  }
+
+  // The waiting batch may show that nothing was dropped yet, but a decoded copy couldn't tell. So
+  // only the useful sightings decide whether it's refused.
+  useful = @sightings()
+  if size > @size and ranking.latest_full_start(useful, @size) is some(start) {
+    if start == latest_moment { fail :no_span_left }
+    fail :would_forget(start + 1us)
+  }
+
+  kept = ranking.compact(useful, [], @retained_since, size)
+  proof covers_at_new_size(self, useful, kept, size)
+
+  @settled = kept
+  @pending = []
+  @size = size
+}
+
+// Returns the hash that stands for an item.
+pub fn Summary.hash(self, item: [u8]) -> Hash {
+  claim every secret: List<u8> {
+    if @has_secret(secret) { result == hash_of(secret, item) }
+  }
+
+  @hasher.hash(item)
+}
+
+// Records a hash that `hash` returned. Numbers from elsewhere give sound estimates only if they're
+// spread evenly over all of Hash.
+pub fn Summary.add_hash(edit self, hash: Hash, at: Moment) {
+  claim @history == old @history + [Sighting { hash, at }]
+  claim @has_settings_of(old self)
+
+  // An add either joins the waiting batch, or settles it and so lets go of all that's forgotten.
+  claim (@settled == old @settled and @pending.size > old @pending.size)
+    or (@pending.size == 1 and every each in @settled { each.at >= @retained_since })
+
+  // Settling goes through all that's held, so it waits for a batch that's as large.
+  if @pending.size >= max(@settled.size, min_batch_size) { @settle() }
+
+  @pending.push(Sighting { hash, at })
+  @history = proof_only(@history + [Sighting { hash, at }])
+}
+
+// Returns the smallest `size` hashes that were seen at `since` or later, in rising order, or all of
+// them if there are fewer.
+pub fn Summary.smallest_hashes(self, since: Moment) -> List<Hash> fails Forgotten {
+  claim fails == (since < @retained_since)
+  claim if fails {
+    fails Forgotten(reason) and reason.retained_since == @retained_since
+  }
+
+  claim if succeeds { is_sketch(result, @history, since, @size) }
+
+  @check_retained(since)
+  @sketch(since, @size)
+}
+
+// Returns each hash that's still useful, with the time that it was last seen, in order of hash.
+pub fn Summary.sightings(self) -> List<Sighting> {
+  claim is_ordered(result)
+  claim every each in result { @history.has(each) and each.at >= @retained_since }
+  claim every each in result { rank(result, each.hash, each.at) < @size }
+  claim every each in @history { each.at < @retained_since or covers(result, each, @size) }
+
+  // Each time is the latest for its hash, in whatever order they arrived.
+  claim every kept in result {
+    every each in @history { each.hash != kept.hash or each.at <= kept.at }
+  }
+
+  useful = ranking.compact(@settled, @pending, @retained_since, @size)
+  proof covers_history(self, useful, @retained_since, @size)
+  useful
+}
+
+fn Summary.settle(edit self) {
+  claim identical(self, Summary { ..old self, settled: @settled, pending: [] })
+  claim every each in @settled { each.at >= @retained_since }
+
+  @settled = @sightings()
+  @pending = []
+}
+
+fn Summary.sketch(self, since: Moment, size: SketchSize) -> List<Hash> {
+  proved require since >= @retained_since, size <= @size
+  claim is_sketch(result, @history, since, size)
+
+  hashes = ranking.smallest_since(@settled, @pending, since, size)
+  proof sketches_history(self, hashes, since, size)
+  hashes
+}
+
+fn Summary.estimate(self, since: Moment) -> Estimate {
+  proved require since >= @retained_since
+
+  // No longer span has a lower count, and no shorter one has a higher count.
+  claim every other: Moment {
+    if @count_since(other) returns found {
+      (other > since or found.count >= result.count)
+        and (other < since or found.count <= result.count)
+    }
+  }
+
+  hashes = @sketch(since, @size)
+  proof longer_spans_count_no_less(self, hashes, since)
+  estimates.estimate(hashes, @size)
+}
+
+fn Summary.check_retained(self, since: Moment) fails Forgotten {
+  if since < @retained_since { fail Forgotten { retained_since: @retained_since } }
+}
+
+fn Summary.check_compatible(self, other: Summary) fails MergeError {
+  if other.hasher.fingerprint() != @hasher.fingerprint() { fail :different_secret }
+  if other.size < @size { fail :smaller_size }
+}
+
+// Returns the later of the newest sighting and the start of the retained span. A retained sighting
+// is only dropped for others that are no older, so it's enough to look at those that are held.
+fn Summary.latest_time(self) -> Moment {
+  claim @is_latest_time(result)
+
+  var latest = @retained_since
+  if @settled.max_by(each => each.at) is some(newest) { latest = max(latest, newest.at) }
+  if @pending.max_by(each => each.at) is some(newest) { latest = max(latest, newest.at) }
+  latest
+}
+
+// The claims are written in terms of these definitions, which are never compiled.
 
 spec fn Summary.is_restored_from(self, snapshot: Snapshot, secret: [u8]) -> Bool {
   @has_secret(secret)
