@@ -54,6 +54,7 @@ pub type Summary {
   claim is_ordered(@settled)
 
   // Memory holds just what was useful at the last batch, and at most as much again, or 64.
+  // README.md promises that number, so it's written out here to stop `min_batch_size` from growing.
   claim every each in @settled { rank(@settled, each.hash, each.at) < @size }
   claim @pending.size <= max(@settled.size, 64)
 
@@ -304,6 +305,8 @@ pub fn Summary.compare_spans(self, since: Moment, other: Summary, other_since: M
     succeeds or fails :too_uneven
   }
 
+  // A merge compares fingerprints, but working out two would take longer than comparing short
+  // spans. The keys give the same answer, unless two of them happen to share a 64-bit fingerprint.
   if not @hasher.has_key_of(other.hasher) { fail :different_secret }
   if since < @retained_since { fail :first_forgotten(@retained_since) }
   if other_since < other.retained_since { fail :second_forgotten(other.retained_since) }
@@ -450,6 +453,7 @@ fn Summary.check_retained(self, since: Moment) fails Forgotten {
 }
 
 fn Summary.check_compatible(self, other: Summary) fails MergeError {
+  // A merge tells secrets apart as `decode` has to, by the fingerprint that encoded bytes carry.
   if other.hasher.fingerprint() != @hasher.fingerprint() { fail :different_secret }
   if other.size < @size { fail :smaller_size }
 }
@@ -490,5 +494,5 @@ pub spec fn Summary.has_secret_of(self, other: Summary) -> Bool { identical(@has
 
 // Two summaries have the same size and the same secret.
 pub spec fn Summary.has_settings_of(self, other: Summary) -> Bool {
-  @size == other.size and identical(@hasher, other.hasher)
+  @size == other.size and @has_secret_of(other)
 }
