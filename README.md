@@ -1,7 +1,16 @@
 # distinctsince
-Estimates how many different items have appeared since any moment: the clients of the last minute, the last hour, or any span that you choose after the fact. It keeps only the hashes that could still be among the smallest for some span, each with the time that it was last seen. Summaries from several servers can be merged, and two spans can be compared to count what they share.
+This Stet package estimates how many different items have appeared since any moment. It can count the clients of the last minute, the last hour, or any span that you choose after the fact, without remembering every client. Small counts are exact, and by default larger ones have an error of about 3%. You can also merge the summaries of several servers, and count what two spans share.
 
-Add it to a program with `stet add DIR local/distinctsince`, where DIR is this folder.
+## Count your first clients
+In the folder that holds distinctsince/, make a program and add the package to it:
+
+```sh
+stet new clients tool empty
+cd clients
+stet add ../distinctsince local/distinctsince
+```
+
+Put this in src/main.stet. It records visits on two servers, merges their summaries, and counts the clients.
 
 ```stet
 import local/distinctsince { Summary }
@@ -30,109 +39,144 @@ fn main() {
 }
 ```
 
-demo/main.stet does the same with an hour of traffic, where a count reads `about 10,386 ± 308`, and a server whose clock is a day ahead is turned away. It also tells new clients from returning ones.
+The package hashes items with a secret, which this program reads from `CLIENTS_SECRET`. Make one, and run the program:
 
+```sh
+export CLIENTS_SECRET="$(head -c 32 /dev/urandom | base64)"
+stet run
+```
+
+It prints the clients of the last minute, those of the last hour, and how far back you have to look to find two:
+
+```text
+exactly 1
+exactly 2
+2400s
+```
+
+In real use, make the secret once and keep it, since saved summaries can't be read without it. To see an hour of traffic, where a count reads `about 10,386 ± 308`, run `stet run demo/main.stet` in the package's folder.
+
+## How it works
+A *span* is all the time from some moment on. Its *sketch* is the smallest hashes of the items that were seen in it, and is *full* once it has as many as the *size* that you choose. The more items a span has, the closer to 0 those hashes are, so a sketch gives a count.
+
+A *sighting* is a hash with a time when it was seen. A *summary* keeps just the sightings that are *useful*, which means that they're in the sketch of some span that can still be asked about. New sightings wait in a list until the next *batch*, when the summary takes them in and drops those that are no longer useful. A summary *retains* every span, until you have it forget the older ones.
+
+## What's proved and what's only tested
+`stet prove` shows that each retained span has the sketch that it would have had alone, that a span with fewer different hashes than the size is counted exactly, and that seeing an item again only ever moves its time forward. The sections below list the other rules that are proved. They all hold at every size, after any calls in any order.
+
+The proofs are about hashes, so two items that share one count as one. They can't show that different items get different hashes, or that different secrets are told apart, which is only very likely. They take times and a sender's bytes on trust, so a wrong clock or a forged message can make even an exact count wrong. They assume that memory doesn't run out, and they rely on the claims of Stet's standard library, for SipHash, SHA-256, CRC-32 and the binary format.
+
+These things are only tested, by `stet test --scripts`:
+- Estimates are close to the truth, and their stated errors are honest and of the right size. That goes for both counts and comparisons.
+- The default size is 1,024, and counts and failures are worded as they should be.
+- Changing any one byte of an item changes its hash, and changing any one byte of a secret gets a merge or a comparison refused.
+- Hashes and encoded bytes stay the same from one release to the next.
+- Encoded bytes that are cut short or extended are refused, even with a right checksum.
+- The number of useful hashes grows only with the logarithm of the number of items, and each batch gives back the memory that's no longer needed.
+- The commands above work as shown. The programs in examples/ print what their comments say, and their ways of restarting, finding returning clients and raising a size work with generated visits and reports.
+
+The tests also compare the package with a model that remembers every sighting, and run 20 million items through two servers. The timings below were measured, and nothing checks them.
+
+## Counting
 | Call | What it does |
 |-|-|
-| `Summary.new(secret, size = 1024)` | Makes an empty summary. The size is at least 3. |
+| `Summary.new(secret, size = 1024)` | Makes an empty summary. |
 | `add(item, at)` | Records that some text or bytes were seen. Times may come in any order. `hash(item)` and `add_hash(hash, at)` are its two halves. |
 | `count_since(moment)` | Returns an `Estimate` of the items seen at that moment or later, with `count`, `standard_error` and `is_exact`. |
-| `look_back_for(count)` | Returns the latest moment, `since`, whose count is at least this, and its `estimate`. It's none if no retained span has that many. The count has to be at least 1. |
-| `compare_spans(moment, other, other_moment)` | Returns a `Comparison` of this summary's span with the other's, which has an `Estimate` for each of `shared`, `first_only` and `second_only`. See below. |
-| `forget_before(moment)` | Gives up older sightings. From then on, asking about a span that starts before `retained_since` fails with `Forgotten`. |
-| `resize(size)` | Changes the size, up or down, and keeps every span. A raise fails unless every retained span is counted exactly. See below. |
-| `merge(other)` | Takes in another summary, and retains the spans that both did. It fails if the other has a different secret or a smaller size. |
-| `merge_with_limits(other, earliest = none, latest = none)` | Does the same, but also fails if the other is outside either limit. See below. |
-| `encode()`, `Summary.decode(bytes, secret)` | Write and read the bytes to send or save. Decoding fails if they're damaged or the secret is wrong. They aren't signed, so only take them from servers that you trust. |
-| `smallest_hashes(moment)`, `sightings()` | Show a span's sketch, and all the hashes that are still useful. |
+| `look_back_for(count)` | Returns how far back that count is reached, as a moment, `since`, and its `estimate`. |
+| `forget_before(moment)` | Gives up older sightings for good. The longest span that's left starts at `retained_since`. |
+| `smallest_hashes(moment)`, `sightings()` | Show a span's sketch, and all the useful sightings. |
 
 The package uses no ports, so you pass it the time. A Summary is a plain value: to use one from several tasks, keep it in a shared type of your own.
 
-## New and returning clients
-One summary alone can't tell them apart, because it only keeps the time that each client was last seen. A client who came on Monday and again on Tuesday looks just like one who first came on Tuesday. So keep a summary for each day, and **let the time of each visit choose its summary.** A server goes on reporting its earlier days, and the collector merges each into its own summary of that day. It then doesn't matter how late, or in what order, a visit is recorded or reported.
+**Check the numbers that an operator types.** A size has to be at least 3, a hash at least 0, and a count for `look_back_for` at least 1. The package checks those at run time, and panics if one is too low.
 
-```stet
-import local/distinctsince { Comparison, Summary }
+**Mind who sees the answers.** Someone who can add items and watch the count learns which have small hashes, even without the secret. Sending just those again inflates a later count. Someone who can compare a summary with one of their own choosing may learn whether it saw a certain item.
 
-const secret = "the same on every server"  // Read a long, random one from your settings.
+These rules are proved:
+- An item's hash is the top 63 bits of SipHash-2-4 of the whole item. Its *key* is the first half of the SHA-256 of the whole secret.
+- A count is marked exact just when its sketch isn't full. Any other count is `(size - 1) / u`, to the nearest item but at least the size, where u is the sketch's largest hash as a fraction of the range of all hashes. Its stated error is finite and at least 1.
+- At one size, looking further back or seeing more never lowers a span's count.
+- `look_back_for` finds the latest moment whose count is at least the one you gave, and returns none only if no retained span has that many.
+- `count_since` and `smallest_hashes` fail with `Forgotten` just when the span starts before `retained_since`, and the failure gives that moment.
+- `sightings` lists only useful hashes, each with the latest time that it was seen. So for each one, fewer than `size` of the others are both smaller and no older.
+- As long as those three numbers are in range, no call panics or loops forever, whatever bytes or times it's given.
 
-const monday = Moment.from_seconds(1_799_020_800)  // The start of 4 January 2027.
-const tuesday = monday + 24h
+## Choosing a size
+A count that isn't exact has a standard error of at most `count / sqrt(size - 2)`, and the truth is within twice that about 95% of the time. For a span that's just a few items over the size, that can fall to 88%, or to 83% at the smallest sizes, though the miss is then only a few items. The chance that any two of 1,024 items share a hash is about 1 in 10^13.
 
-// Each server has one of these, and so does the collector.
-type Days {
-  summaries: Map<Moment, Summary> = Map(),  // By the start of the day, in UTC.
-  blank: Summary = Summary.new(secret),     // Stands for a day that has no summary.
-}
+After n different items, about `size * (1 + ln(n / size))` hashes are useful, so a summary stays small even if it never forgets. The exception is hashes that rise with time, which are all useful, so that only `forget_before` bounds them. Each takes 16 bytes, about as many again may be waiting, and spare room can double both. So allow 64 bytes for each, and more while a batch runs. An idle summary may keep its memory until its next batch, merge or change of size, even if it has forgotten everything.
 
-type Report = List<(Moment, List<u8>)>
+These figures are from bench/main.stet, for 20 million items on one core:
 
-fn Days.add(edit self, client: Str, at: Moment) {
-  @summaries.get_or_insert(at.round_down(24h), @blank).add(client, at)
-}
+| Size | Error | Useful hashes | Encoded | `add` | `count_since` | `compare_spans` | `look_back_for` |
+|-|-|-|-|-|-|-|-|
+| 256 | 6.3% | 3,120 | 51 KB | 80 ns | 2 µs | 4 µs | 0.3 ms |
+| 1,024 | 3.1% | 11,126 | 183 KB | 90 ns | 6 µs | 15 µs | 1 ms |
+| 16,384 | 0.8% | 132,828 | 2.2 MB | 140 ns | 0.2 ms | 0.4 ms | 70 ms |
 
-fn Days.report(self) -> Report { @summaries.map((day, summary) => (day, summary.encode())) }
+The time for `add` is an average. Most calls only append, and the one that finds a batch full goes through the whole summary.
 
-fn Days.take_report(edit self, report: Report, now: Moment) {
-  for (day, encoded) in report {
-    edit summary = @summaries.get_or_insert(day, @blank)
-    {
-      received = Summary.decode(encoded, secret)
-      summary.merge_with_limits(received, earliest: day, latest: now + 1m)
-    } catch reason {
-      Log.line("left a server out of {day}: {reason}")
-    }
-  }
-}
+It's proved that a summary stores just the sightings that were useful at its last batch, and those that wait for the next. At most as many wait as were useful, or 64 if that's more.
 
-// From then on, comparing an older day is refused, so it can't pass for one with no visits.
-fn Days.forget_before(edit self, first_day: Moment) {
-  @summaries.retain((day, _) => day >= first_day)
-  @blank.forget_before(first_day)
-}
+## Saving and sending
+`encode()` returns the bytes to save or send, and `Summary.decode(bytes, secret)` reads them. In place of the secret, they carry a 64-bit *fingerprint* of its key. They aren't signed, so only take them from servers that you trust. Damage to several bytes can get past their checksum, about once in 4 billion times.
 
-fn Days.compare(self, day: Moment, earlier_day: Moment) -> Comparison {
-  later = @summaries.get(day) else @blank
-  earlier = @summaries.get(earlier_day) else @blank
-  later.compare_spans(day, earlier, earlier_day)
-}
+These rules are proved:
+- What `encode` writes, `decode` accepts with the same secret. The result has the same size, retained span and sightings, to the microsecond.
+- It gives the same answers as the original, and still does after any later adds, merges, forgetting, changes of size or sending. A merge's limits or a change of size refuse it just when they refuse the original, with the same reason and time.
+- `decode` refuses those bytes if any one of them is changed, or if the secret has another fingerprint. It refuses any bytes whose checksum is wrong.
+- Whoever wrote the bytes, `decode` only accepts them if they read as a summary with that secret's fingerprint. The result has their size and retained span, and counts just their sightings.
 
-fn main() {
-  var server = Days {}, collector = Days {}
-  for client in ["ann", "bo"] { server.add(client, tuesday - 10s) }
-  server.add("cy", tuesday)
-  collector.take_report(server.report(), tuesday + 30s)
-  server.add("bo", tuesday + 9h)
-  collector.take_report(server.report(), tuesday + 9h + 1m)
-  collector.forget_before(monday)
+## Merging
+To count across servers, have each send its encoded summary as a *report* to a *collector*, which takes it in with `merge(other)`.
 
-  clients = collector.compare(tuesday, monday) catch reason {
-    Log.line("can't compare the days: {reason}")
-    return
-  }
+A server whose clock is wrong can spoil its collector. A sighting whose time is in the future counts in every span until then, and a span that the server has forgotten is lost to the collector too. Neither can be undone. So call `merge_with_limits(other, earliest = none, latest = none)` with the `earliest` moment that you still need, the `latest` that you believe, or both. Like all the package's failures, each reason for a refusal prints as a sentence:
 
-  Console.print("returning: {clients.shared}")  // exactly 1
-  Console.print("new: {clients.first_only}")    // exactly 1
-  Console.print("gone: {clients.second_only}")  // exactly 1
-}
-```
+| Type | Case | Reason |
+|-|-|-|
+| `MergeError` | `:different_secret` | The secrets have different fingerprints. |
+| `MergeError` | `:smaller_size` | The other summary has a smaller size. |
+| `LimitError` | `:too_far_ahead(time)` | The other's newest sighting, or the start of its retained span, is after `latest`. `time` is the later of the two. A sighting that it has dropped still counts. |
+| `LimitError` | `:forgot_too_much(since)` | The other's retained span starts at `since`, which is after both `earliest` and your own `retained_since`. |
 
-Here "new" means not seen on Monday, so it includes a client who last came on Sunday. Even an exact answer only covers the visits that have been reported so far, and a later report can change it. So don't forget a day, on a server or the collector, until all its visits have been reported.
+The limits hold for that one call. Have your servers retain a little more than you need, since one that forgot even a microsecond past `earliest` can be refused. The limits don't notice a clock that's slow, or one that's wrong by less than they allow. Nor do they check the times that you add yourself, or that your summary already has.
 
-**A saved copy is only enough if it has every one of Monday's visits, and none of Tuesday's.** That's so on a single server that records its visits in order of time, and saves the copy just before it adds the first one at midnight or later. It can then ask `live.compare_spans(tuesday, saved_copy, monday)`. It isn't so on a collector, which always lags its servers, or when a timer saves the copy. The parts can then be wrong, and still say "exactly".
+These rules are proved:
+- A merged summary keeps its size, and retains just the spans that both summaries did. For those, it gives the answers of one that saw everything. The order of merges and their repeats make no difference.
+- A merge is refused just when a reason in the table applies. It then gives the first, with its time, and changes nothing.
+- A merge that its limits accept gives just what one without limits would. So the whole summary is taken, no time is altered, and `earliest` makes nothing be forgotten.
+- A merge brings in no sighting after `latest`, and doesn't move `retained_since` past it. It gives up no span that starts at `earliest` or later.
 
-To count who uses both of two services, compare their summaries in the same way. The two may also be one summary. If their sizes differ, both are taken at the smaller.
+## Restarting a server
+[examples/restarting.stet](examples/restarting.stet) shows both ways to restart. When you copy a program from examples/, change its import to `local/distinctsince`.
 
-The shared part and a span's own part add up to that span's count. All three parts are exact if each span has fewer hashes than the size. If a span is empty, its two parts are exactly 0, and the other's own part is just its count. Any other part has an error of at least 1, even if it reads 0, and unlike a count it may fall as more is seen.
+**With saved bytes,** decode them and carry on. Save them before each report, and when the server stops.
 
-A comparison fails with the first `CompareError` that applies, and each prints as a sentence:
+**Without them,** or if they're damaged, make a new summary. It retains all of the past though it saw none of it, so it would undercount a span from before the restart. So note the time, and save it with the bytes from then on. Have the server ask a copy that forgets before that time, which refuses such a span as `Forgotten`. But **send the summary that didn't forget,** so that the collector takes the report and keeps every span. The copy would be refused as `:forgot_too_much`, or with no `earliest` limit would cost the collector its past.
+
+**Visits that were neither saved nor sent are missing, and a count can't show that.** It may even say "exactly". If the saved bytes are older than the last report, the visits in between are missing from the server's own counts in the same way, though its collector has them.
+
+## Comparing two spans
+`compare_spans(moment, other, other_moment)` compares this summary's span with the other's, such as to count who uses both of two services. It returns a `Comparison`, which has an `Estimate` for each of three parts: `shared`, and the spans' own parts, `first_only` and `second_only`. The two summaries may be the same one. If their sizes differ, both are taken at the smaller, which is what "the size" means in this section. Unlike a count, a part may fall as more is seen.
+
+A comparison can fail with a `CompareError`:
 
 | Case | Reason |
 |-|-|
-| `:different_secret` | The secrets differ. |
+| `:different_secret` | The secrets have different keys. |
 | `:first_forgotten(since)` | The first span starts before its summary's retained span, which starts at `since`. |
-| `:second_forgotten(since)` | The same, for the second span. |
-| `:too_uneven` | Neither span is empty, one has at least the size in hashes, and all the other's are above the largest of that one's smallest hashes. |
+| `:second_forgotten(since)` | The same is true of the second span. |
+| `:too_uneven` | Neither span is empty, one has a full sketch, and all the other's hashes are above the largest in that sketch. |
+
+These rules are proved:
+- A comparison is refused just when a reason in the table applies, and gives the first, with its time.
+- No part is negative, and the shared part and a span's own part add up to that span's count.
+- A part that's marked exact is right. All three are exact if each span has fewer hashes than the size. Otherwise none is, unless a span is empty. Then its two parts are exactly 0, and the other's own part is its count, with that count's error.
+- A part that isn't exact has a finite error of at least 1, even if it reads 0.
+- Spans with no hash in common have a shared part of 0, and a span whose hashes are all in the other has an own part of 0.
+- Swapping the spans swaps their own parts, errors included, and changes nothing else.
+- The answer depends only on the size and on which hashes were seen in each span. So it's what fresh summaries of those spans would give, however the real ones came about.
 
 ### What can usefully be compared
 A comparison sees a sample of both spans, in which each hash stands for about `larger count / size` items. At the default size, that's a thousandth of the larger span. **A part needs to be about 1% of the larger span** for its error to be a third of it, and below about 0.3% it can't be told from 0. So **a span that's under 1% of the other is hardly worth comparing,** and under 0.3% it's often refused. A larger size lowers those shares in proportion.
@@ -152,108 +196,21 @@ These figures are from test/honest_errors.stet, over 400 secrets at the default 
 | 50 | 30 | 24 | 28% | 35% |
 | 20 | 17 | 10 | 10% | 64% |
 
-A small own part is as hard to see as a small overlap: where each span has 50 clients of its own, their errors average 89. In all of these, each part was within twice its error of the truth in at least 93% of the answers. Against an empty span, the other's own part has its count's error, so it can fall to 88%, as "Choosing a size" says.
+A small own part is as hard to see as a small overlap: where each span has 50 clients of its own, their errors average 89.
 
-## Refusing a server whose clock is wrong
-A sighting whose time is in the future counts in every span until then, and a merge gives up any span that the other summary has forgotten. Neither can be undone. So give `merge_with_limits` the `earliest` moment that you still need, the `latest` that you believe, or both. It fails with the first of these reasons that applies, and each prints as a sentence:
+At the default size, a part is within twice its error of the truth at least 90% of the time. That script tests this, and the lowest that it measured is 93%. It also tests that a few of the average errors stay under a limit. The exception is a span's own part against an empty span, which is just a count, and so can fall to 88%.
 
-| Type | Case | The other summary |
-|-|-|-|
-| `MergeError` | `:different_secret` | Has a different secret. |
-| `MergeError` | `:smaller_size` | Has a smaller size. |
-| `LimitError` | `:too_far_ahead(time)` | Has its newest sighting, or the start of its retained span, after `latest`. `time` is the later of the two. |
-| `LimitError` | `:forgot_too_much(since)` | Has a retained span that starts at `since`, which is after both `earliest` and your own `retained_since`. |
+### New and returning clients
+One summary alone can't tell them apart, because it only keeps the time that each client was last seen. A client who came on Monday and again on Tuesday looks just like one who first came on Tuesday. So keep a summary for each day, and **let the time of each visit choose its summary.** A server goes on reporting its earlier days, and the collector merges each into its own summary of that day. It then doesn't matter how late, or in what order, a visit is recorded or reported.
 
-The whole summary is taken or refused, and no time is altered. The limits hold for that one call, and `earliest` makes nothing be forgotten. Have your servers retain a little more than you need, since one that forgot even a microsecond past `earliest` can be refused.
+[examples/returning.stet](examples/returning.stet) compares Tuesday with Monday in that way. There "new" means not seen on Monday, so it includes a client who last came on Sunday. Even an exact answer only covers the visits that have been reported so far, and a later report can change it. So don't forget a day, on a server or the collector, until all its visits have been reported.
 
-The limits don't notice a clock that's slow, or one that's wrong by less than they allow. Nor do they check the times that you add yourself, or that your summary already has.
-
-## Restarting a server
-**With saved bytes,** decode them and carry on. Save them before each report, and when the server stops.
-
-**Without them,** or if they're damaged, make a new summary, and note the time. A new summary retains all of the past though it saw none of it, so it would undercount a span from before the restart. Have the server ask a copy that forgets before that time, which refuses such a span as `Forgotten`. But **send the summary that didn't forget,** so that the collector takes the report and keeps every span. The copy would be refused as `:forgot_too_much`, or with no `earliest` limit would cost the collector its past.
-
-```stet
-import local/distinctsince { Summary }
-
-const secret = "the same on every server"  // Read a long, random one from your settings.
-const size = 1024                          // At least the collector's.
-
-// `counting_since` is when `live` began empty, so it knows nothing of the time before.
-type Server { live: Summary, counting_since: Moment }
-
-// Save the two together, or a second restart would hide what the first one lost.
-data Saved { encoded: List<u8>, counting_since: Moment }
-
-fn Server.start(saved: Saved?, now: Moment) -> Server {
-  found = saved else return Server { live: Summary.new(secret, size), counting_since: now }
-  Server { live: Summary.decode(found.encoded, secret), counting_since: found.counting_since }
-}
-
-fn Server.save(self) -> Saved {
-  Saved { encoded: @live.encode(), counting_since: @counting_since }
-}
-
-fn Server.report(self) -> List<u8> { @live.encode() }
-
-// The server's own counts, looks back and comparisons all ask this copy, which is never sent.
-fn Server.own_summary(self) -> Summary {
-  var own = copy @live
-  own.forget_before(@counting_since)
-  own
-}
-
-fn main() {
-  eleven = Moment.from_seconds(1_799_319_600)  // 11:00 on 7 January 2027.
-  var server = Server.start(none, eleven)
-  server.live.add("ann", eleven + 10m)
-  saved = server.save()
-  var collector = Summary.decode(server.report(), secret)
-
-  // With saved bytes.
-  server = Server.start(saved, eleven + 50m)
-  server.live.add("bo", eleven + 55m)
-  Console.print("{server.own_summary().count_since(eleven)}")  // exactly 2
-
-  // Without them.
-  server = Server.start(none, eleven + 50m)
-  server.live.add("bo", eleven + 55m)
-  _ = server.own_summary().count_since(eleven) catch _ { Console.print("refused") }  // refused
-  Console.print("{server.own_summary().count_since(eleven + 50m)}")                  // exactly 1
-
-  report = Summary.decode(server.report(), secret)
-  collector.merge_with_limits(report, earliest: eleven, latest: eleven + 1h)
-  Console.print("{collector.count_since(eleven)}")  // exactly 2
-}
-```
-
-**Visits that were neither saved nor sent are missing, and a count can't show that.** It may even say "exactly". If the saved bytes are older than the last report, the visits in between are missing from the server's own counts in the same way, though its collector has them.
-
-## What a caller has to check
-- **Numbers that an operator types.** A count below 1 for `look_back_for`, or a size below 3 for `new` or `resize`, is a panic.
-- **Who sees the counts.** Someone who can add items and watch the count learns which have small hashes, even without the secret. Sending just those again inflates a later count. Someone who can compare a summary with one of their own choosing may learn whether it saw a certain item.
-
-## Choosing a size
-A span with fewer distinct hashes than the size is counted exactly. For a larger one, the standard error is at most `count / sqrt(size - 2)`, and the truth is within twice that about 95% of the time. For a span that's just a few items over the size, that can fall to 88%, or to 83% at the smallest sizes, though the miss is then only a few items. Hashes have 63 bits, so the chance that any two of 1,024 items share one is about 1 in 10^13.
-
-After n different items, about `size * (1 + ln(n / size))` hashes are useful, so a summary stays small even if it never forgets. Each takes 16 bytes, about as many again may be waiting for the next batch, and spare room can double both. So allow 64 bytes for each, and more while a batch runs. These figures are from bench/main.stet, for 20 million items on one core:
-
-| Size | Error | Useful hashes | Encoded | `add` | `count_since` | `compare_spans` | `look_back_for` |
-|-|-|-|-|-|-|-|-|
-| 256 | 6.3% | 3,120 | 51 KB | 80 ns | 2 µs | 4 µs | 0.3 ms |
-| 1,024 | 3.1% | 11,126 | 183 KB | 90 ns | 6 µs | 15 µs | 1 ms |
-| 16,384 | 0.8% | 132,828 | 2.2 MB | 140 ns | 0.2 ms | 0.4 ms | 70 ms |
-
-The time for `add` is an average. Most calls only append, and the one that finds a batch full goes through the whole summary.
-
-Memory is freed a batch at a time. So an idle summary may keep it until its next batch, merge or change of size, even if it has forgotten everything.
+**A saved copy is only enough if it has every one of Monday's visits, and none of Tuesday's.** That's so on a single server that records its visits in order of time, and saves the copy just before it adds the first one at midnight or later. It can then ask `live.compare_spans(tuesday, saved_copy, monday)`. It isn't so on a collector, which always lags its servers, or when a timer saves the copy. The parts can then be wrong, and still say "exactly".
 
 ## Changing a size
-`summary.resize(4096)` changes the size in place, and doesn't need the secret. It never gives up a span. The summary then answers as one that had that size all along, so an estimate may move either way. What was forgotten stays forgotten, and the size that it already has changes no answer. A change takes about as long as one merge, which is 0.5 to 0.7 ms for 20 million items at the default size.
+`summary.resize(4096)` changes the size in place, up or down, and doesn't need the secret. It may move an estimate either way, and lowering gives back the memory at once. A change takes about as long as one merge, which is 0.5 to 0.7 ms for 20 million items at the default size.
 
-**Lowering** never fails, and gives back the memory at once.
-
-**Raising is refused unless every retained span is counted exactly,** that is, has fewer hashes than the old size. A longer span may already have lost hashes that the new size needs. A refusal changes nothing, and its `ResizeError` prints as a sentence:
+A span whose sketch is full may already have lost hashes that a larger size needs. Encoded bytes can't show whether it has, so such a span gets a raise refused even if nothing was lost. The failure is a `ResizeError`:
 
 | Case | Reason |
 |-|-|
@@ -262,13 +219,21 @@ Memory is freed a batch at a time. So an idle summary may keep it until its next
 
 If you accept the loss, call `forget_before(since)` and raise again. Look at `since` first, because nothing brings the rest back. A busy summary of size 1,024 keeps at most its last 1,023 clients, so lowering a size can't simply be undone. And if as many hashes as the size have times in the future, `since` is in the future too, and the summary would count nothing until then. To lose no span that you need, raise a copy, as below.
 
+These rules are proved:
+- Lowering never fails. A raise is refused just as the table says, and then changes nothing. After forgetting before `since`, it's accepted, and an accepted raise changes no count.
+- Once changed, a summary has the size that was asked for and the same secret. It answers and encodes just like one that had that size all along, and that saw and forgot the same. So the size that it already has changes no answer.
+- A change never gives up a span, or brings back a forgotten one. No call but forgetting or merging moves `retained_since`.
+- A change is a batch: afterward the summary stores just the sightings that are useful at its new size.
+
 ### A collector and its servers
 A merge is refused if the other summary is smaller, so a collector must never be larger than any of its servers.
 
 - **To lower the size, change the collector first,** and then the servers.
 - **To raise it, change every server first.** Change the collector last, once it has merged all that they sent at the old size.
 
-A merge retains only the spans that both summaries did, so whatever one server forgets for a raise, its collector would lose too. To avoid that, raise copies. First find **the longest span that any server or the collector needs.** If the servers only ask about an hour and the collector asks about a day, it's a day for all of them.
+That order is for merges that go one way. **It doesn't cover two servers that merge each other,** since whichever is larger refuses the other until their sizes match again. The smaller one still takes in the larger, and so loses any span that was forgotten for the raise.
+
+Whatever one server forgets for a raise, its collector would lose too. To avoid that, raise copies, as [examples/raising.stet](examples/raising.stet) does. First find **the longest span that any server or the collector needs.** If the servers only ask about an hour and the collector asks about a day, it's a day for all of them.
 
 1. The collector merges every report with an `earliest` limit that reaches back that far, such as `now - 24h`. It does so before, during and after the raise.
 2. Each server copies its summary, and raises the copy, accepting the loss. It gives every visit to both, and goes on asking and sending the old one.
@@ -279,138 +244,3 @@ A merge retains only the spans that both summaries did, so whatever one server f
 **That takes about twice the longest span,** once for the servers and once for the collector, plus the waits for their reports. So keeping a day takes about two days. A server or collector that loses its copy in a restart has to make a new one, and wait again.
 
 **The `earliest` limit turns away a server that switched too soon,** as `:forgot_too_much`, and the collector keeps its spans. That server's new visits are then missing from the collector's counts, until it retains the longest span again. With a shorter limit, such as `now - 1h`, or with none, the report would be taken, and the collector would lose the rest of its day for good.
-
-```stet
-import local/distinctsince { Summary }
-
-const secret = "the same on every server"  // Read a long, random one from your settings.
-
-const longest_span = 24h  // The longest that any server or collector needs.
-const clock_margin = 1m   // How far a server's clock may be ahead of its collector's.
-
-// A server or a collector. It asks and sends `live`, and only has `larger` during a raise.
-type Node { live: Summary, larger: Summary? = none }
-
-fn Node.begin_raise(edit self, size: Int) {
-  var larger = copy @live
-  larger.resize(size) catch :would_forget(since) {
-    larger.forget_before(since)
-    larger.resize(size)
-  }
-
-  @larger = larger
-}
-
-fn Node.add(edit self, client: Str, at: Moment) {
-  if edit @larger is some(larger) { larger.add(client, at) }
-  @live.add(client, at)
-}
-
-fn Node.take_report(edit self, report: Summary, now: Moment) {
-  earliest = now - longest_span
-  latest = now + clock_margin
-
-  // The copy goes first, so that `live` takes in nothing that the switch would lose.
-  if edit @larger is some(larger) { larger.merge_with_limits(report, earliest, latest) }
-  @live.merge_with_limits(report, earliest, latest)
-}
-
-fn Node.switch_if_ready(edit self, now: Moment) {
-  if @larger is some(larger) and larger.retained_since <= now - longest_span - clock_margin {
-    @live = larger
-    @larger = none
-  }
-}
-
-fn main() {
-  start = Clock.now()
-  var server = Node { live: Summary.new(secret) }, collector = Node { live: Summary.new(secret) }
-  for hour in 1..=72 {
-    now = start + hour * 1h
-    for n in 0..2000 { server.add("client {hour}.{n}", now - n * 1800ms) }
-    if hour == 24 { server.begin_raise(4096) }
-    server.switch_if_ready(now)
-
-    report = Summary.decode(server.live.encode(), secret)
-    collector.take_report(report, now) catch reason {
-      Log.line("left a server out: {reason}")
-      continue
-    }
-
-    // With several servers, wait until each has had a report accepted at the new size.
-    if report.size > collector.live.size and collector.larger is none {
-      collector.begin_raise(report.size)
-    }
-
-    collector.switch_if_ready(now)
-  }
-
-  Console.print("{server.live.size} and {collector.live.size}")  // 4096 and 4096
-  Console.print("{collector.live.count_since(start + 48h)}")     // about 48,917 ± 732
-}
-```
-
-## What's proved
-These hold at every size, after any adds, merges, forgetting and changes of size, in any order. laws/ has the laws that compare summaries.
-
-A *sighting* is a hash with a time when it was seen. A summary keeps a *key* that's made from its secret, and its bytes carry only a 64-bit *fingerprint* of that key. A *batch* is when it takes in the sightings that were waiting, and drops those that are no longer useful.
-
-**Counting**
-- For any retained span, the smallest hashes are those of a fresh sketch built on that span alone.
-- A count is marked exact just when the span has fewer distinct hashes than the size, and it's then the number of those hashes.
-- Any other count is `(size - 1) / u`, to the nearest item but at least the size. Here u is the largest of the span's `size` smallest hashes, as a fraction of the range of all hashes. The count's stated error is finite and at least 1.
-- Seeing an item again only ever moves its time forward: `sightings` gives each hash the latest time that it was seen.
-- At one size, looking further back or seeing more never lowers a span's count.
-- `look_back_for` finds the latest moment that reaches the count, and none only if no retained moment does.
-- `count_since` and `smallest_hashes` refuse a span just when it starts before `retained_since`, and the failure gives that moment.
-- An item's hash is the top 63 bits of SipHash-2-4 of the whole item. The key is the first half of the SHA-256 of the whole secret.
-
-**Comparing**
-- No part is negative, and the shared part and a span's own part add up to that span's count at the smaller size.
-- A part that's marked exact is right. All three are exact if each span has fewer hashes than the smaller size. Otherwise none is, unless a span is empty, and then its own part and the shared part are.
-- Against an empty span, the other's own part is its count, with that count's error. Any part that isn't exact has a finite error of at least 1.
-- Spans with no hash in common have a shared part of 0, and a span whose hashes are all in the other has an own part of 0.
-- Swapping the spans swaps their own parts, errors included, and changes nothing else.
-- The answer depends only on the smaller size and on which hashes were seen in each span. So it's what fresh summaries of those spans would give, however the real ones came about.
-- A comparison is refused just when one of its four reasons applies, and gives the first, with its time. Secrets count as different just when their keys are.
-
-**Merging and sending**
-- A merged summary keeps its size, and retains just the spans that both summaries did. For those, it gives the answers of one that saw everything. The order of merges and their repeats make no difference, and a refused merge changes nothing.
-- A merge without limits is accepted just when the other summary is no smaller, and its secret has the same fingerprint. A refusal blames the secret just when the fingerprints differ.
-- A merge with limits is refused just when one of the four reasons in "Refusing a server whose clock is wrong" applies. It then gives the first reason, with its time, and changes nothing. Otherwise it gives just what a merge without limits would. A sighting that the other summary has dropped still counts toward being too far ahead.
-- A merge with a `latest` limit brings in no sighting after it, and doesn't move `retained_since` past it.
-- A merge with an `earliest` limit gives up no span that starts then or later.
-- What `encode` writes, `decode` accepts with the same secret. The result has the same size, retained span and sightings, to the microsecond. It gives the same answers as the original, and still does after any later adds, merges, forgetting, changes of size or sending. Limits refuse it just when they refuse the original, with the same reason and time.
-- `decode` refuses those bytes if any one of them is changed, or if the secret has another fingerprint. It refuses any bytes whose checksum is wrong.
-- Whoever wrote the bytes, `decode` only accepts them if they read as a summary with that secret's fingerprint. The result has their size and retained span, and counts just their sightings.
-
-**Changing a size**
-- Once changed, a summary has the size that was asked for, also after it's encoded and decoded. It has the same secret, and what was forgotten stays forgotten.
-- It then answers and encodes just like a summary that had that size all along, saw the same, and has the same secret and `retained_since`.
-- Giving it the size that it already has changes none of its answers.
-- A change never gives up a span: whatever could be counted before it can be counted after it. No call but forgetting or merging moves `retained_since`.
-- Lowering never fails.
-- A raise is refused just when some retained span isn't counted exactly, and then changes nothing. The failure gives the earliest moment whose span is counted exactly, or is `:no_span_left` if there's none. A decoded copy gets the same failure, with the same moment.
-- After forgetting before that moment, the raise is accepted. An accepted raise changes no count.
-- A change is a batch: afterward the summary stores just the sightings that are useful at its new size.
-
-**Memory and crashes**
-- Each hash in `sightings` is among the smallest for some retained span. So fewer than `size` of the others are both smaller and no older.
-- A summary stores just the sightings that were useful at its last batch, and those that wait for the next. At most as many wait as were useful, or 64 if that's more.
-- No call panics or loops forever, whatever bytes or times it's given, as long as a size is at least 3, a hash isn't negative and a count to look back for is at least 1.
-
-The proofs are about hashes, so two items that share one count as one. They can't show that different items get different hashes, or different secrets different fingerprints, which is only very likely. They take times and a sender's bytes on trust, so a wrong clock or a forged message can make even an exact count wrong. They assume that memory doesn't run out, and they rely on the claims of Stet's standard library, for SipHash, SHA-256, CRC-32 and the binary format.
-
-## What's only tested
-- How close the estimates are, the size of the stated error, and that it's honest. The same goes for the parts of a comparison that aren't exact: the proofs only bound them, and make them add up.
-- That the default size is 1,024.
-- That changing any one byte of an item changes its hash, and that changing any one byte of a secret gets a merge or a comparison refused.
-- That hashes, fingerprints and encoded bytes stay the same from one release to the next.
-- That bytes which are cut short or extended are refused, even with a right checksum. Other damage to several bytes can get past the checksum, about once in 4 billion times.
-- That the number of useful hashes grows only with the logarithm of the number of items. It can't be proved, since hashes that rise with time are all useful. Then only `forget_before` bounds it.
-- That each batch, including a change of size, gives back the memory that's no longer needed, however large the summary once was. test/memory.stet measures the heap.
-- The wording of counts and failures.
-- That the examples above build, and print what their comments say. Each is a program in examples/.
-- That their ways of finding returning clients, restarting and raising copies work. Tests follow each with generated visits and reports.
-
-The tests also compare the package with a model that remembers every sighting, and test/full_size.stet runs 20 million items through two servers, and changes their summary's size. That `look_back_for` gets a count of at least 1, and that a size or a hash is in its range, is checked at run time. The timings above were measured, and nothing checks them. Of the figures for comparisons, test/honest_errors.stet checks that each part is within twice its error 90% of the time, and that a few of the average errors stay under a limit.
