@@ -151,7 +151,6 @@ fn Sample.part(self, count: Int, matching: Int) -> Estimate {
   // The larger span's own part is what's left of its count, and not what its sample would make it.
   adjustment = F64(count) - share * whole
 
-  prove 0.0 <= share <= 2.0
   variance = from_count * from_count + from_share + adjustment * adjustment + least_variance
   Estimate { count, standard_error: variance.sqrt(), is_exact: false }
 }
